@@ -1,0 +1,7 @@
+// Names of books and villages. They have one spelling each, and are safe to use as file names.
+
+pub type Name = Text where is_name(it)
+
+fn is_name(text: Str) -> Bool {
+  1 <= text.size <= 64 and text.bytes.all(c => c is 'a'..='z' | '0'..='9' | '-')
+}

@@ -1,0 +1,30 @@
+// Parses a line into a request. README.md lists the commands.
+import ./books { Book, ByteCount }
+import ./names { Name }
+import ./rejection { Rejection }
+
+pub type Command = | add_book(title: Name, book: Book)
+
+pub fn parse(line: [u8]) -> Command {
+  text = line.utf8() else fail Rejection.unknown_command
+  match text.words().list()[..] {
+    ["BOOK", title, bytes, piece_bytes] =>
+      :add_book(parse_name(title), parse_book(bytes, piece_bytes))
+    [word, ..] if is_command(word) => fail Rejection.bad_arguments
+    else => fail Rejection.unknown_command
+  }
+}
+
+fn is_command(word: Str) -> Bool { word is "BOOK" }
+
+fn parse_name(word: Str) -> Name { Name.of(word) else fail Rejection.bad_name }
+
+fn parse_number(word: Str) -> Int { word.parse_digits(10) else fail Rejection.bad_number }
+
+fn parse_bytes(word: Str) -> ByteCount {
+  ByteCount.of(parse_number(word)) else fail Rejection.bad_number
+}
+
+fn parse_book(bytes: Str, piece_bytes: Str) -> Book {
+  books.cut(parse_bytes(bytes), parse_bytes(piece_bytes)) else fail Rejection.too_many_pieces
+}

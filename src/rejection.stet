@@ -1,0 +1,10 @@
+// Why a request was rejected. The client gets "ERR", the case's name and its message.
+pub table Rejection | message: Str {
+  unknown_command   | "there is no such command"
+  bad_arguments     | "the command has the wrong number of arguments"
+  bad_name          | "a name is 1 to 64 of a-z, 0-9 and -"
+  bad_number        | "a number is malformed or out of range"
+  too_many_pieces   | "a book has at most 1000 pieces, so make them larger"
+  book_differs      | "that book is already cut another way"
+  quota             | "the server keeps no more of these"
+}
