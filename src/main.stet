@@ -1,10 +1,11 @@
-// donkey --listen HOST:PORT [--data DIR]
+// TOKENS=NAME:TOKEN donkey --listen HOST:PORT [--data DIR]
 //
 // Plans what a traveling library's memory card carries to each village. README.md has the protocol.
 import cli
 import net
 import system
 import tasks
+import server/config
 import server/listener
 import server/saved_state
 import ./state { database }
@@ -15,14 +16,14 @@ data Options is cli.Cli {
   data: cli.File?,      // the folder that holds the library's records (data by default)
 }
 
-fn serve(options: Options) {
+fn serve(options: Options, tokens: config.Tokens) {
   address = options.listen
   has_listened = listener.serve(
     address.host,
     address.port,
     talk.options,
     port => Console.line("listening on {address.line_with_port(port)}"),
-    connection => talk.handle_connection(edit connection),
+    connection => talk.handle_connection(edit connection, tokens),
     talk.send_goodbye,
   )
   if not has_listened { tasks.quit(1) }
@@ -31,6 +32,9 @@ fn serve(options: Options) {
 fn main() {
   system.private_file_modes()  // so that this machine's other users can't read what it saves
   options = cli.read<Options>("donkey")
+  tokens = config.tokens_from_env("TOKENS")
   data: Path = options.data?.path() else "data"
-  with saved_state.Store = database.open_in(data) { database.upkeep().run(() => serve(options)) }
+  with saved_state.Store = database.open_in(data) {
+    database.upkeep().run(() => serve(options, tokens))
+  }
 }

@@ -3,8 +3,13 @@ import server/scenarios { checkpoint, power_loss, send_sigterm, start, write_byt
 
 with scenarios
 
+const token = "0123456789abcdef0123"
+
 fn with_server(scenario: fn()) {
-  scenarios.run(main, settings: ["--listen", "127.0.0.1:8090"], scenario)
+  scenarios.run(main, settings: ["--listen", "127.0.0.1:8090", "TOKENS=reader:{token}"], () => {
+    sign_in("reader")
+    scenario()
+  })
 }
 
 // Sends a request on the named connection, which stays open. The reply is empty if none came.
@@ -12,11 +17,23 @@ fn send(connection: Str, request: Str) -> Text {
   write_bytes(connection, "{request}\n", 10s).bytes().utf8_lossy().trim_end()
 }
 
+fn sign_in(connection: Str) { expect send(connection, "HELLO {token}") == "OK 0" }
+
+test "a caller without a token can do nothing" {
+  with_server(() => {
+    greeting = each("HELLO 0123456789abcdef9999", "HELLO", "BOOK atlas 1 1", "")
+    reply = write_bytes("stranger", "{greeting}\nBOOK atlas 1 1\n", 1s)
+    expect reply.bytes().starts_with("ERR denied ") and reply.is_closed()
+    expect send("reader", "BOOK atlas 450 100") == "OK 0"
+  })
+}
+
 test "a book survives a power cut" {
   with_server(() => {
-    expect send("before", "BOOK atlas 450 100") == "OK 0"
+    expect send("reader", "BOOK atlas 450 100") == "OK 0"
     power_loss()
     start([])
+    sign_in("after")
     expect send("after", "BOOK atlas 450 50").starts_with("ERR book_differs ")
   })
 }

@@ -1,6 +1,8 @@
 // Handles one connection. A change gets its reply only once it's safely on disk.
 import error
 import net
+import server/auth_throttle
+import server/config
 import server/listener
 import server/rules
 import ./commands
@@ -8,6 +10,7 @@ import ./protocol
 import ./rejection { Rejection }
 import ./state { database }
 
+const max_greeting_size = 1 << 10
 const max_line_size = 64 << 10
 
 pub const options: listener.Options = listener.Options {
@@ -18,7 +21,23 @@ pub const options: listener.Options = listener.Options {
   memory_per_connection: 1 << 20,
 }
 
-pub fn handle_connection(edit connection: listener.Connection) {
+pub fn handle_connection(edit connection: listener.Connection, tokens: config.Tokens) {
+  connection.mark_idle()
+  greeting = connection.read_line(max_greeting_size).utf8_lossy()
+  ["HELLO", token] = greeting.words().list()[..]
+    else return connection.send("ERR denied begin with HELLO and a token\n")
+
+  match auth_throttle.verify_token_text(connection.socket, token, tokens) {
+    :valid(_) => {
+      connection.send("OK 0\n")
+      serve_reader(edit connection)
+    }
+    :invalid => connection.send("ERR denied that token isn't known\n")
+    :try_later => connection.send("ERR busy try again later\n")
+  }
+}
+
+fn serve_reader(edit connection: listener.Connection) {
   loop {
     connection.mark_idle()  // A shutdown doesn't wait for a connection that is between requests.
     request = connection.read_line(max_line_size)
@@ -51,7 +70,7 @@ fn respond(request: [u8]) -> List<Text> {
 pub fn send_goodbye(socket: net.Conn, reason: listener.EndReason) {
   match reason {
     :full => _ = Net.write(socket, "ERR busy try again later\n")
-    :too_long => _ = Net.write(socket, "ERR too_long a line has at most {max_line_size} bytes\n")
+    :too_long => _ = Net.write(socket, "ERR too_long the line is too long\n")
     :draining | :idle | :stopped(_) | :closed | :aborted => {}
   }
 }
