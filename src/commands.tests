@@ -5,14 +5,27 @@ type Library { state: State = State.new() }
 
 // Returns the reply's lines. As in the store, a request that fails changes nothing.
 fn Library.ask(edit self, line: Str) -> List<Text> {
-  var draft = copy @state
-  lines = run(edit draft, protocol.parse(line))
-  @state = draft
-  lines
+  match protocol.parse(line) {
+    :query(query) => answer(@state, query)
+    :command(command) => {
+      var draft = copy @state
+      lines = run(edit draft, command)
+      @state = draft
+      lines
+    }
+  }
 }
 
 fn Library.tell(edit self, lines: [Str]) {
   for line in lines { _ = @ask(line) }
+}
+
+// A library with two books and two villages, after these requests.
+fn library_after(lines: [Str]) -> Library {
+  var library = Library {}
+  library.tell(["BOOK atlas 450 100", "BOOK poems 200 100", "VILLAGE gloria", "VILLAGE plato"])
+  library.tell(lines)
+  library
 }
 
 test "a malformed request is told why" {
@@ -31,4 +44,22 @@ test "a book can be added again, but not cut another way" {
   var library = Library {}
   library.tell(["BOOK atlas 450 100", "BOOK atlas 450 100"])
   expect library.ask("BOOK atlas 450 50") fails :book_differs
+}
+
+test "a request stands until it's canceled, however often it's made" {
+  var library = library_after(["WANT gloria poems", "WANT gloria atlas", "WANT gloria poems"])
+  library.tell(["VILLAGE gloria"])
+  expect library.ask("STATUS gloria").size == 2
+  expect library.ask("STATUS plato") == []
+
+  library.tell(["CANCEL gloria poems", "CANCEL gloria poems"])
+  expect library.ask("STATUS gloria") == ["WANTS atlas"]
+}
+
+test "a misspelled village or book is refused" {
+  var library = library_after([])
+  command = each("WANT", "CANCEL")
+  expect library.ask("{command} glria atlas") fails :unknown_village
+  expect library.ask("{command} gloria atls") fails :unknown_book
+  expect library.ask("STATUS glria") fails :unknown_village
 }

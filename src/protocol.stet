@@ -3,19 +3,32 @@ import ./books { Book, ByteCount }
 import ./names { Name }
 import ./rejection { Rejection }
 
-pub type Command = | add_book(title: Name, book: Book)
+// A query only reads, and a command changes what's saved.
+pub type Request = query(Query) | command(Command)
 
-pub fn parse(line: [u8]) -> Command {
+pub type Query = | status(village: Name)
+
+pub type Command =
+  | add_book(title: Name, book: Book)
+  | add_village(village: Name)
+  | want(village: Name, title: Name)
+  | cancel(village: Name, title: Name)
+
+pub fn parse(line: [u8]) -> Request {
   text = line.utf8() else fail Rejection.unknown_command
   match text.words().list()[..] {
     ["BOOK", title, bytes, piece_bytes] =>
-      :add_book(parse_name(title), parse_book(bytes, piece_bytes))
+      :command(:add_book(parse_name(title), parse_book(bytes, piece_bytes)))
+    ["VILLAGE", village] => :command(:add_village(parse_name(village)))
+    ["WANT", village, title] => :command(:want(parse_name(village), parse_name(title)))
+    ["CANCEL", village, title] => :command(:cancel(parse_name(village), parse_name(title)))
+    ["STATUS", village] => :query(:status(parse_name(village)))
     [word, ..] if is_command(word) => fail Rejection.bad_arguments
     else => fail Rejection.unknown_command
   }
 }
 
-fn is_command(word: Str) -> Bool { word is "BOOK" }
+fn is_command(word: Str) -> Bool { word is "BOOK" | "VILLAGE" | "WANT" | "CANCEL" | "STATUS" }
 
 fn parse_name(word: Str) -> Name { Name.of(word) else fail Rejection.bad_name }
 

@@ -6,5 +6,7 @@ pub table Rejection | message: Str {
   bad_number        | "a number is malformed or out of range"
   too_many_pieces   | "a book has at most 1000 pieces, so make them larger"
   book_differs      | "that book is already cut another way"
+  unknown_book      | "there is no such book"
+  unknown_village   | "there is no such village"
   quota             | "the server keeps no more of these"
 }

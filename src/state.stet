@@ -6,8 +6,16 @@ import ./names { Name }
 import ./rejection { Rejection }
 
 const max_books = 10_000
+const max_villages = 1_000
+const max_wants = 1_000  // for each village
 
-pub type State { pub readonly books: store.Table<Name, Book> = store.Table(max_rows: max_books) }
+// A request outlasts its delivery, so that a book that's later lost is sent again.
+data Village { wants: List<Name> = [] }
+
+pub type State {
+  books: store.Table<Name, Book> = store.Table(max_rows: max_books),
+  villages: store.Table<Name, Village> = store.Table(max_rows: max_villages),
+}
 
 pub State is store.Tables
 
@@ -30,4 +38,33 @@ pub fn State.add_book(edit self, title: Name, book: Book) {
 
   if @books.size() >= max_books { fail Rejection.quota }
   @books.insert(title, book)
+}
+
+pub fn State.book(self, title: Name) -> Book { @books.get(title) else fail Rejection.unknown_book }
+
+// ## Villages
+
+pub fn State.add_village(edit self, village: Name) {
+  if @villages.has(village) { return }
+  if @villages.size() >= max_villages { fail Rejection.quota }
+  @villages.insert(village, Village {})
+}
+
+// The books that a village has asked for, in the order that it asked.
+pub fn State.wants(self, village: Name) -> List<Name> {
+  @villages.get(village)?.wants else fail Rejection.unknown_village
+}
+
+pub fn State.want(edit self, village: Name, title: Name) {
+  var wants = @wants(village)
+  if not @books.has(title) { fail Rejection.unknown_book }
+  wants.push_unique(title)
+  if wants.size > max_wants { fail Rejection.quota }
+  @villages.put(village, Village { wants })
+}
+
+pub fn State.cancel(edit self, village: Name, title: Name) {
+  wants = @wants(village).filter(wanted => wanted != title)
+  if not @books.has(title) { fail Rejection.unknown_book }
+  @villages.put(village, Village { wants })
 }

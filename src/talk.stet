@@ -63,8 +63,11 @@ fn serve_reader(edit connection: listener.Connection) {
 }
 
 fn respond(request: [u8]) -> List<Text> {
-  command = protocol.parse(request)
-  database.change(rules.no_caller(), (state, _) => commands.run(edit state, command))
+  match protocol.parse(request) {
+    :query(query) => commands.answer(database.state(), query)
+    :command(command) =>
+      database.change(rules.no_caller(), (state, _) => commands.run(edit state, command))
+  }
 }
 
 pub fn send_goodbye(socket: net.Conn, reason: listener.EndReason) {
