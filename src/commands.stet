@@ -1,14 +1,22 @@
 // Carries out requests. Nothing here waits, so its tests need no fakes.
+import bitset { BitSet }
+import ./pieces
 import ./protocol { Command, Query }
 import ./state { State }
 
 // Returns the lines of the reply.
 pub fn run(edit state: State, command: Command) -> List<Text> {
+  // **Only a receipt counts as a delivery.** No other command changes what's confirmed.
+  claim if command is not :receipt(_, _) { identical(state.receipts, old state.receipts) }
+
   match command {
     :add_book(title, book) => state.add_book(title, book)
     :add_village(village) => state.add_village(village)
     :want(village, title) => state.want(village, title)
     :cancel(village, title) => state.cancel(village, title)
+    :receipt(village, holdings) => return holdings.map(((title, holding)) => {
+      "BOOK {title} {state.take_receipt(village, title, holding).name}"
+    })
   }
 
   []
@@ -16,6 +24,9 @@ pub fn run(edit state: State, command: Command) -> List<Text> {
 
 pub fn answer(state: State, query: Query) -> List<Text> {
   match query {
-    :status(village) => state.wants(village).map(title => "WANTS {title}")
+    :status(village) => state.wants(village).map(title => {
+      confirmed = state.receipts.holding(village, title)?.pieces else BitSet()
+      "WANTS {title} confirmed {pieces.format(confirmed)}"
+    })
   }
 }

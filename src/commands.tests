@@ -53,7 +53,7 @@ test "a request stands until it's canceled, however often it's made" {
   expect library.ask("STATUS plato") == []
 
   library.tell(["CANCEL gloria poems", "CANCEL gloria poems"])
-  expect library.ask("STATUS gloria") == ["WANTS atlas"]
+  expect library.ask("STATUS gloria") == ["WANTS atlas confirmed none"]
 }
 
 test "a misspelled village or book is refused" {
@@ -62,4 +62,47 @@ test "a misspelled village or book is refused" {
   expect library.ask("{command} glria atlas") fails :unknown_village
   expect library.ask("{command} gloria atls") fails :unknown_book
   expect library.ask("STATUS glria") fails :unknown_village
+}
+
+// ## Receipts
+
+// The pieces that a village has confirmed of each book that it wants.
+fn Library.confirmed(edit self, village: Str) -> List<Text> {
+  @ask("STATUS {village}").map(line => "{line.words().list()[3]}")
+}
+
+test "a receipt confirms pieces for its own village alone" {
+  var library = library_after(["WANT gloria atlas", "WANT plato atlas"])
+  expect library.ask("RECEIPT gloria 0 1 atlas:0-2,4") == ["BOOK atlas recorded"]
+  expect library.confirmed("gloria") == ["0-2,4"]
+  expect library.confirmed("plato") == ["none"]
+}
+
+test "a late receipt changes only the books that no newer one has named" {
+  var library = library_after(["WANT gloria atlas", "WANT gloria poems"])
+  library.tell(["RECEIPT gloria 0 2 atlas:0-3"])
+  expect library.ask("RECEIPT gloria 0 1 atlas:0 poems:1")
+    == ["BOOK atlas stale", "BOOK poems recorded"]
+  expect library.confirmed("gloria") == ["0-3", "1"]
+}
+
+test "a newer receipt can report a loss, and a late one doesn't hide it" {
+  var library = library_after(["WANT gloria atlas", "RECEIPT gloria 0 1 atlas:0-4"])
+  library.tell(["RECEIPT gloria 0 3 atlas:none", "RECEIPT gloria 0 2 atlas:0-4"])
+  expect library.confirmed("gloria") == ["none"]
+}
+
+test "a receipt can be sent again, but not altered" {
+  var library = library_after(["RECEIPT gloria 0 1 atlas:0-1"])
+  expect library.ask("RECEIPT gloria 0 1 atlas:1,0") == ["BOOK atlas repeated"]
+  expect library.ask("RECEIPT gloria 0 1 atlas:0-2") fails :receipt_differs
+}
+
+test "a receipt for something that doesn't exist is refused" {
+  var library = library_after([])
+  expect library.ask("RECEIPT gloria 0 1") fails :bad_arguments
+  expect library.ask("RECEIPT gloria 0 1 atlas") fails :bad_pieces
+  expect library.ask("RECEIPT gloria 0 1 atlas:5") fails :unknown_piece
+  expect library.ask("RECEIPT gloria 0 1 atls:0") fails :unknown_book
+  expect library.ask("RECEIPT glria 0 1 atlas:0") fails :unknown_village
 }

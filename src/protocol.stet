@@ -1,6 +1,8 @@
 // Parses a line into a request. README.md lists the commands.
 import ./books { Book, ByteCount }
 import ./names { Name }
+import ./pieces
+import ./receipts { Holding, Stamp }
 import ./rejection { Rejection }
 
 // A query only reads, and a command changes what's saved.
@@ -13,26 +15,37 @@ pub type Command =
   | add_village(village: Name)
   | want(village: Name, title: Name)
   | cancel(village: Name, title: Name)
+  | receipt(village: Name, holdings: List<(Name, Holding)>)
 
 pub fn parse(line: [u8]) -> Request {
   text = line.utf8() else fail Rejection.unknown_command
-  match text.words().list()[..] {
+  words = text.words().list()
+  match words[..] {
     ["BOOK", title, bytes, piece_bytes] =>
       :command(:add_book(parse_name(title), parse_book(bytes, piece_bytes)))
     ["VILLAGE", village] => :command(:add_village(parse_name(village)))
     ["WANT", village, title] => :command(:want(parse_name(village), parse_name(title)))
     ["CANCEL", village, title] => :command(:cancel(parse_name(village), parse_name(title)))
+    ["RECEIPT", village, trip, serial, _, ..] => {
+      stamp = Stamp { trip: parse_number(trip), serial: parse_number(serial) }
+      :command(:receipt(parse_name(village), words[4..].map(word => parse_holding(word, stamp))))
+    }
     ["STATUS", village] => :query(:status(parse_name(village)))
     [word, ..] if is_command(word) => fail Rejection.bad_arguments
     else => fail Rejection.unknown_command
   }
 }
 
-fn is_command(word: Str) -> Bool { word is "BOOK" | "VILLAGE" | "WANT" | "CANCEL" | "STATUS" }
+fn is_command(word: Str) -> Bool {
+  word is "BOOK" | "VILLAGE" | "WANT" | "CANCEL" | "RECEIPT" | "STATUS"
+}
 
 fn parse_name(word: Str) -> Name { Name.of(word) else fail Rejection.bad_name }
 
-fn parse_number(word: Str) -> Int { word.parse_digits(10) else fail Rejection.bad_number }
+fn parse_number(word: Str) -> Size {
+  number = word.parse_digits(10) else fail Rejection.bad_number
+  Size.of(number) else fail Rejection.bad_number
+}
 
 fn parse_bytes(word: Str) -> ByteCount {
   ByteCount.of(parse_number(word)) else fail Rejection.bad_number
@@ -40,4 +53,10 @@ fn parse_bytes(word: Str) -> ByteCount {
 
 fn parse_book(bytes: Str, piece_bytes: Str) -> Book {
   books.cut(parse_bytes(bytes), parse_bytes(piece_bytes)) else fail Rejection.too_many_pieces
+}
+
+// Reads a word such as "atlas:0-2,4".
+fn parse_holding(word: Str, stamp: Stamp) -> (Name, Holding) {
+  (title, some(list)) = word.cut(':') else fail Rejection.bad_pieces
+  (parse_name(title), Holding { stamp, pieces: pieces.parse(list) else fail Rejection.bad_pieces })
 }

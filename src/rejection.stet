@@ -4,9 +4,12 @@ pub table Rejection | message: Str {
   bad_arguments     | "the command has the wrong number of arguments"
   bad_name          | "a name is 1 to 64 of a-z, 0-9 and -"
   bad_number        | "a number is malformed or out of range"
+  bad_pieces        | "list pieces as in atlas:0-2,4 or atlas:none"
   too_many_pieces   | "a book has at most 1000 pieces, so make them larger"
   book_differs      | "that book is already cut another way"
   unknown_book      | "there is no such book"
   unknown_village   | "there is no such village"
+  unknown_piece     | "the book has no such piece"
+  receipt_differs   | "a receipt with that trip and serial listed other pieces"
   quota             | "the server keeps no more of these"
 }

@@ -3,6 +3,7 @@ import server/saved_state
 import server/store
 import ./books { Book }
 import ./names { Name }
+import ./receipts { Holding, Receipts, Verdict }
 import ./rejection { Rejection }
 
 const max_books = 10_000
@@ -15,6 +16,7 @@ data Village { wants: List<Name> = [] }
 pub type State {
   books: store.Table<Name, Book> = store.Table(max_rows: max_books),
   villages: store.Table<Name, Village> = store.Table(max_rows: max_villages),
+  pub readonly receipts: Receipts = Receipts(),
 }
 
 pub State is store.Tables
@@ -67,4 +69,17 @@ pub fn State.cancel(edit self, village: Name, title: Name) {
   wants = @wants(village).filter(wanted => wanted != title)
   if not @books.has(title) { fail Rejection.unknown_book }
   @villages.put(village, Village { wants })
+}
+
+// ## Receipts
+
+// A village may confirm a book that it hasn't asked for, and is then spared it if it asks later.
+pub fn State.take_receipt(edit self, village: Name, title: Name, holding: Holding) -> Verdict {
+  if not @villages.has(village) { fail Rejection.unknown_village }
+  piece_count = @book(title).piece_count()
+  if holding.pieces.first_from(piece_count) is not none { fail Rejection.unknown_piece }
+
+  verdict = @receipts.record(village, title, holding)
+  if verdict is :conflicting { fail Rejection.receipt_differs }
+  verdict
 }

@@ -1,0 +1,68 @@
+// What each village has confirmed that it holds. Only `Receipts.record` changes that.
+import bitset { BitSet }
+import server/store
+import ./names { Name }
+
+// When a receipt was written: the latest trip whose card the village had seen, and the village's
+// own count of its receipts. No clock is involved, as a school's can't be trusted. The trip counts
+// first, so a school whose count starts again, or jumps far ahead, is heard after the next visit.
+pub data Stamp { trip: Size, serial: Size }
+
+fn Stamp.is_after(self, other: Stamp) -> Bool {
+  claim result == (@trip > other.trip or (@trip == other.trip and @serial > other.serial))
+
+  (@trip, @serial) > (other.trip, other.serial)
+}
+
+// What one receipt says about one book: these are all the pieces of it that the village holds.
+pub data Holding { stamp: Stamp, pieces: BitSet }
+
+pub type Verdict =
+  | recorded     // It's the newest word on this book.
+  | stale        // A newer receipt has already come.
+  | repeated     // It has already come.
+  | conflicting  // One with the same stamp has come, and listed other pieces.
+
+pub type Receipts { newest: store.Table<(Name, Name), Holding> = store.Table() }
+
+pub Receipts is store.Tables
+
+pub fn Receipts.new() -> Receipts { Receipts {} }
+
+pub spec fn Receipts.known(self, village: Name, title: Name) -> Holding? {
+  @newest.row((village, title))
+}
+
+pub fn Receipts.holding(self, village: Name, title: Name) -> Holding? {
+  claim identical(result, @known(village, title))
+
+  @newest.get((village, title))
+}
+
+pub fn Receipts.record(edit self, village: Name, title: Name, holding: Holding) -> Verdict {
+  // A receipt is believed exactly when it's newer than what's known.
+  claim (result is :recorded) == match (old self).known(village, title) {
+    some(earlier) => holding.stamp.is_after(earlier.stamp)
+    none => true
+  }
+
+  claim if result is :recorded { identical(@known(village, title), some(holding)) }
+
+  // **An old receipt never undoes newer knowledge.**
+  claim if result is not :recorded { identical(self, old self) }
+
+  // **A receipt speaks only for its own village,** and for the book that it names.
+  claim every other_village: Name, other_title: Name {
+    if other_village != village or other_title != title {
+      identical(@known(other_village, other_title), (old self).known(other_village, other_title))
+    }
+  }
+
+  if @holding(village, title) is some(earlier) and not holding.stamp.is_after(earlier.stamp) {
+    if holding.stamp != earlier.stamp { return :stale }
+    return if holding.pieces.key() == earlier.pieces.key() { :repeated } else { :conflicting }
+  }
+
+  @newest.put((village, title), holding)
+  :recorded
+}
