@@ -1,4 +1,5 @@
 // How a book is cut into pieces.
+import bitset { BitSet }
 
 pub const max_pieces = 1_000
 const max_bytes = 1 << 44  // 16 TiB, which is well past any memory card.
@@ -20,6 +21,40 @@ pub fn Book.piece_count(self) -> Size {
   (@bytes + @piece_bytes - 1) / @piece_bytes
 }
 
+pub fn Book.piece_size(self, piece: Size) -> Size {
+  require piece < @piece_count()
+
+  claim result == @bytes_in_piece(piece)
+
+  min(@piece_bytes, @bytes - piece * @piece_bytes)
+}
+
+// How many of the book's bytes lie between the start of this piece and the start of the next.
+pub spec fn Book.bytes_in_piece(self, piece: Int) -> Int {
+  min((piece + 1) * @piece_bytes, @bytes) - min(piece * @piece_bytes, @bytes)
+}
+
+// The space that these pieces take, with each counted once.
+pub spec fn Book.bytes_in(self, pieces: BitSet) -> Int {
+  range_list(0, max_pieces).sum(piece => if pieces.has(piece) { @bytes_in_piece(piece) } else { 0 })
+}
+
+pub proof fn one_more_piece(book: Book, before: BitSet, after: BitSet, piece: Size) {
+  require piece < max_pieces, not before.has(piece)
+  require every n: Int { after.has(n) == (n == piece or before.has(n)) }
+
+  claim book.bytes_in(after) == book.bytes_in(before) + book.bytes_in_piece(piece)
+
+  sum_differs_at(
+    range_list(0, max_pieces),
+    piece,
+    n => if before.has(n) { book.bytes_in_piece(n) } else { 0 },
+    n => if after.has(n) { book.bytes_in_piece(n) } else { 0 },
+  )
+}
+
+expect cut(250, 100)?.piece_size(1) == 100
+expect cut(250, 100)?.piece_size(2) == 50
 expect cut(250, 100)?.piece_count() == 3
 expect cut(1, 100)?.piece_count() == 1
 expect cut(100_000, 100)?.piece_count() == 1_000

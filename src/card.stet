@@ -1,0 +1,58 @@
+// The memory card. `Card.add` is the only way onto it, so no planner can overfill it.
+import bitset { BitSet }
+import ./books { Book, ByteCount }
+import ./names { Name }
+
+// The part of one book that's on the card.
+pub type Cargo { pub readonly book: Book, pub readonly pieces: BitSet, pub readonly bytes: Size }
+  claim @bytes == @book.bytes_in(@pieces)
+
+pub type Card {
+  pub readonly capacity: ByteCount,
+  pub readonly used: Size = 0,
+  pub readonly cargo: Map<Name, Cargo> = Map(),
+}
+  // **A piece takes space once,** whoever it's for.
+  claim @used == @cargo.values().sum(part => part.bytes)
+  // **The load never exceeds the card.**
+  claim @used <= @capacity
+
+pub fn Card.new(capacity: ByteCount) -> Card { Card { capacity } }
+
+pub fn Card.room(self) -> Size { @capacity - @used }
+
+pub fn Card.has(self, title: Name, piece: Int) -> Bool {
+  @cargo.get(title) is some(part) and part.pieces.has(piece)
+}
+
+pub fn Card.pieces_of(self, title: Name) -> BitSet { @cargo.get(title)?.pieces else BitSet() }
+
+// Puts a piece on the card, if there's room for it.
+pub fn Card.add(edit self, title: Name, book: Book, piece: Size) {
+  require piece < book.piece_count()
+  require if @cargo.get(title) is some(part) { part.book == book }
+
+  spec is_added =
+    not (old self).has(title, piece) and old @used + book.bytes_in_piece(piece) <= old @capacity
+
+  claim if is_added {
+    @has(title, piece) and @used == old @used + book.bytes_in_piece(piece)
+  }
+
+  claim if not is_added { identical(self, old self) }
+
+  size = book.piece_size(piece)
+  if size > @room() or @has(title, piece) { return }
+  @cargo.get_or_insert(title, Cargo.empty(book)).add(piece)
+  @used += size
+}
+
+fn Cargo.empty(book: Book) -> Cargo { Cargo { book, pieces: BitSet(), bytes: 0 } }
+
+fn Cargo.add(edit self, piece: Size) {
+  require piece < @book.piece_count(), not @pieces.has(piece)
+
+  @bytes += @book.piece_size(piece)
+  @pieces.add(piece)
+  proof books.one_more_piece(@book, old @pieces, @pieces, piece)
+}
