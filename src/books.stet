@@ -29,6 +29,13 @@ pub fn Book.piece_size(self, piece: Size) -> Size {
   min(@piece_bytes, @bytes - piece * @piece_bytes)
 }
 
+// The space that some of this book's pieces take.
+pub fn Book.size_of(self, pieces: BitSet) -> Int {
+  last = @piece_count() - 1
+  shortfall = if pieces.has(last) { @piece_bytes - @piece_size(last) } else { 0 }
+  pieces.count() * @piece_bytes - shortfall
+}
+
 // How many of the book's bytes lie between the start of this piece and the start of the next.
 pub spec fn Book.bytes_in_piece(self, piece: Int) -> Int {
   min((piece + 1) * @piece_bytes, @bytes) - min(piece * @piece_bytes, @bytes)
@@ -56,6 +63,8 @@ pub proof fn one_more_piece(book: Book, before: BitSet, after: BitSet, piece: Si
 expect cut(250, 100)?.piece_size(1) == 100
 expect cut(250, 100)?.piece_size(2) == 50
 expect cut(250, 100)?.piece_count() == 3
+expect cut(250, 100)?.size_of(BitSet.of([0, 1])) == 200
+expect cut(250, 100)?.size_of(BitSet.of([0, 2])) == 150
 expect cut(1, 100)?.piece_count() == 1
 expect cut(100_000, 100)?.piece_count() == 1_000
 expect cut(100_001, 100) is none

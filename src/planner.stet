@@ -1,0 +1,109 @@
+// Chooses the pieces for a card. The best choice is a knapsack problem, so this is a greedy one.
+import bitset { BitSet }
+import ./books { Book, ByteCount }
+import ./card { Card }
+import ./names { Name }
+import ./needs { Need }
+
+pub fn fill_card(capacity: ByteCount, wanted: [Need]) -> Card {
+  var load = Card(capacity)
+  missing = demands_for(wanted, need => need.missing())
+  finish_books(edit load, missing)
+  add_most_wanted(edit load, missing)
+  load
+}
+
+// A book, with a gap for each village that wants it. A gap is the pieces that one village lacks.
+data Demand { title: Name, book: Book, gaps: List<BitSet> = [] }
+
+fn demands_for(wanted: [Need], gap_of: fn(Need) -> BitSet) -> List<Demand> {
+  var demands = Map<Name, Demand>()
+  for need in wanted {
+    edit demand = demands.get_or_insert(need.title, Demand { title: need.title, book: need.book })
+    demand.gaps.push(gap_of(need))
+  }
+
+  demands.values()
+}
+
+// ## Whole books
+
+// Filling one gap takes this many more bytes, and finishes the book at this many stops.
+data Offer { demand: Size, gap: Size, bytes: Int, finished: Int }
+
+// Fewer bytes for each finished book is better. In a tie, the earlier request wins.
+fn Offer.beats(self, other: Offer) -> Bool {
+  (@bytes * other.finished, @demand) < (other.bytes * @finished, other.demand)
+}
+
+// Half a book can't be read, so this fills whole gaps, cheapest first, until none fits.
+fn finish_books(edit load: Card, demands: [Demand]) {
+  // The heap has one offer at most for each book, since taking one changes that book's others.
+  var offers = Heap<Offer>()
+  for index in 0..demands.size {
+    if best_offer(load, demands, index) is some(offer) { offers.push(offer, Offer.beats) }
+  }
+
+  while offers.pop(Offer.beats) is some(offer) {
+    demand = demands[offer.demand]
+    if offer.bytes <= load.room() {
+      for piece in demand.gaps[offer.gap].iter() { load.add(demand.title, demand.book, piece) }
+    }
+
+    if best_offer(load, demands, offer.demand) is some(next) { offers.push(next, Offer.beats) }
+  }
+}
+
+fn best_offer(load: Card, demands: [Demand], index: Size) -> Offer? {
+  demand = demands[index]
+  loaded = load.pieces_of(demand.title)
+  var gaps = copy demand.gaps, best: Offer? = none
+  for edit gap in gaps { gap.remove_all(loaded) }
+
+  already_finished = gaps.count(gap => gap.is_empty())
+  for at, gap in gaps {
+    bytes = demand.book.size_of(gap)
+    if gap.is_empty() or bytes > load.room() { continue }
+    finished = gaps.count(other => gap.has_all(other)) - already_finished
+    offer = Offer { demand: index, gap: at, bytes, finished }
+    if best is some(leader) and not offer.beats(leader) { continue }
+    best = offer
+  }
+
+  best
+}
+
+// ## Loose pieces
+
+// The pieces of one book that the same number of villages want.
+data Batch { demand: Size, villages: Int, pieces: BitSet }
+
+// Adds every piece that still fits, starting with those that the most villages want.
+fn add_most_wanted(edit load: Card, demands: [Demand]) {
+  var batches = List<Batch>()
+  for index, demand in demands {
+    for villages, pieces in demand.pieces_by_popularity() {
+      batches.push(Batch { demand: index, villages, pieces })
+    }
+  }
+
+  batches.sort_by(batch => -batch.villages)
+  for batch in batches {
+    demand = demands[batch.demand]
+    for piece in batch.pieces.iter() { load.add(demand.title, demand.book, piece) }
+  }
+}
+
+// Groups the wanted pieces by how many villages want them.
+fn Demand.pieces_by_popularity(self) -> Map<Int, BitSet> {
+  var counts = List.filled(@book.piece_count(), 0), groups = Map<Int, BitSet>()
+  for gap in @gaps {
+    for piece in gap.iter() { counts[piece] += 1 }
+  }
+
+  for piece, count in counts {
+    if count > 0 { groups.get_or_insert(count, BitSet()).add(piece) }
+  }
+
+  groups
+}

@@ -1,0 +1,48 @@
+import ./pieces
+
+fn numbers(list: Str) -> BitSet { pieces.parse(list) else panic("not a list of pieces") }
+
+// A request for a book whose pieces have 100 bytes.
+fn need(title: Name, bytes: ByteCount, confirmed: Str = "none") -> Need {
+  Need { title, book: Book { bytes, piece_bytes: 100 }, confirmed: numbers(confirmed) }
+}
+
+fn chosen(capacity: ByteCount, wanted: [Need]) -> Text {
+  cargo = fill_card(capacity, wanted).cargo
+  cargo.map((title, part) => "{title}:{pieces.format(part.pieces)}").sorted().join(" ")
+}
+
+test "nothing is loaded that nobody lacks" {
+  expect chosen(900, []) == ""
+  expect chosen(900, [need("atlas", 450, "0-4"), need("poems", 200, "0")]) == "poems:1"
+}
+
+test "villages share the pieces that they both lack" {
+  wanted = [need("atlas", 450, "0-1"), need("atlas", 450, "0,4")]
+  expect chosen(900, wanted) == "atlas:1-4"
+  expect fill_card(900, wanted).used == 350
+}
+
+test "whole books come before part of a large one" {
+  expect chosen(500, [need("atlas", 900), need("poems", 200), need("tales", 200)])
+    == "atlas:0 poems:0-1 tales:0-1"
+}
+
+test "a book that two villages can finish beats a smaller one for a single village" {
+  expect chosen(300, [need("poems", 200), need("atlas", 300), need("atlas", 300)]) == "atlas:0-2"
+}
+
+test "when the best offer no longer fits, a smaller gap in that book is filled" {
+  atlas = need("atlas", 500)
+  wanted = [atlas, atlas, need("atlas", 500, "0-2"), need("poems", 100), need("tales", 400)]
+  expect chosen(500, wanted) == "atlas:0-1,3-4 poems:0"
+}
+
+test "when no book fits, the pieces that most villages lack go first" {
+  expect chosen(200, [need("tales", 900), need("atlas", 900), need("atlas", 900, "0-4")])
+    == "atlas:5-6"
+}
+
+test "a short last piece fills the last of the card" {
+  expect chosen(160, [need("atlas", 450)]) == "atlas:0,4"
+}
