@@ -1,7 +1,6 @@
 // Carries out requests. Nothing here waits, so its tests need no fakes.
-import bitset { BitSet }
-import ./pieces
 import ./protocol { Command, Query }
+import ./replies
 import ./state { State }
 
 // Returns the lines of the reply.
@@ -24,9 +23,7 @@ pub fn run(edit state: State, command: Command) -> List<Text> {
 
 pub fn answer(state: State, query: Query) -> List<Text> {
   match query {
-    :status(village) => state.wants(village).map(title => {
-      confirmed = state.receipts.holding(village, title)?.pieces else BitSet()
-      "WANTS {title} confirmed {pieces.format(confirmed)}"
-    })
+    :status(village) => state.needs_of(village).map(replies.status_line)
+    :plan(route) => replies.plan_lines(state.plan(route))
   }
 }

@@ -53,7 +53,7 @@ test "a request stands until it's canceled, however often it's made" {
   expect library.ask("STATUS plato") == []
 
   library.tell(["CANCEL gloria poems", "CANCEL gloria poems"])
-  expect library.ask("STATUS gloria") == ["WANTS atlas confirmed none"]
+  expect library.ask("STATUS gloria") == ["WANTS atlas confirmed none missing 0-4"]
 }
 
 test "a misspelled village or book is refused" {
@@ -105,4 +105,41 @@ test "a receipt for something that doesn't exist is refused" {
   expect library.ask("RECEIPT gloria 0 1 atlas:5") fails :unknown_piece
   expect library.ask("RECEIPT gloria 0 1 atls:0") fails :unknown_book
   expect library.ask("RECEIPT glria 0 1 atlas:0") fails :unknown_village
+}
+
+// ## Plans
+
+test "a plan has the loading list, and what each stop can finish" {
+  var library = library_after(["WANT gloria atlas", "WANT plato atlas", "WANT plato poems"])
+  library.tell(["RECEIPT plato 0 1 atlas:0-2"])
+  expect library.ask("PLAN 650 gloria plato") == [
+    "CARD 650 of 650",
+    "CARRY atlas 0-4 450",
+    "CARRY poems 0-1 200",
+    "DROP gloria atlas 0-4 finishes",
+    "DROP plato atlas 3-4 finishes",
+    "DROP plato poems 0-1 finishes",
+  ]
+  expect library.ask("PLAN 649 gloria plato") == [
+    "CARD 550 of 649",
+    "CARRY atlas 0-1,3-4 350",
+    "CARRY poems 0-1 200",
+    "DROP gloria atlas 0-1,3-4 unfinished",
+    "DROP plato atlas 3-4 finishes",
+    "DROP plato poems 0-1 finishes",
+  ]
+}
+
+test "nothing is carried for a village that's off the route" {
+  var library = library_after(["WANT gloria atlas"])
+  expect library.ask("PLAN 900 plato") == ["CARD 0 of 900"]
+}
+
+test "a bad route is refused" {
+  var library = library_after([])
+  expect library.ask("PLAN 900") fails :bad_arguments
+  expect library.ask("PLAN 0 plato") fails :bad_number
+  expect library.ask("PLAN 900 plato glria") fails :unknown_village
+  expect library.ask("PLAN 900 plato gloria plato") fails :bad_route
+  expect library.ask("PLAN 900 {List.filled_by(33, n => "v{n}").join(" ")}") fails :bad_route
 }

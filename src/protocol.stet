@@ -2,13 +2,14 @@
 import ./books { Book, ByteCount }
 import ./names { Name }
 import ./pieces
+import ./plans { Route }
 import ./receipts { Holding, Stamp }
 import ./rejection { Rejection }
 
 // A query only reads, and a command changes what's saved.
 pub type Request = query(Query) | command(Command)
 
-pub type Query = | status(village: Name)
+pub type Query = status(village: Name) | plan(Route)
 
 pub type Command =
   | add_book(title: Name, book: Book)
@@ -31,13 +32,14 @@ pub fn parse(line: [u8]) -> Request {
       :command(:receipt(parse_name(village), words[4..].map(word => parse_holding(word, stamp))))
     }
     ["STATUS", village] => :query(:status(parse_name(village)))
+    ["PLAN", capacity, _, ..] => :query(:plan(parse_route(capacity, words[2..])))
     [word, ..] if is_command(word) => fail Rejection.bad_arguments
     else => fail Rejection.unknown_command
   }
 }
 
 fn is_command(word: Str) -> Bool {
-  word is "BOOK" | "VILLAGE" | "WANT" | "CANCEL" | "RECEIPT" | "STATUS"
+  word is "BOOK" | "VILLAGE" | "WANT" | "CANCEL" | "RECEIPT" | "STATUS" | "PLAN"
 }
 
 fn parse_name(word: Str) -> Name { Name.of(word) else fail Rejection.bad_name }
@@ -59,4 +61,11 @@ fn parse_book(bytes: Str, piece_bytes: Str) -> Book {
 fn parse_holding(word: Str, stamp: Stamp) -> (Name, Holding) {
   (title, some(list)) = word.cut(':') else fail Rejection.bad_pieces
   (parse_name(title), Holding { stamp, pieces: pieces.parse(list) else fail Rejection.bad_pieces })
+}
+
+fn parse_route(capacity: Str, stops: [Str]) -> Route {
+  villages = stops.map(parse_name)
+  has_repeats = Set.of(villages).size < villages.size
+  if has_repeats or villages.size > plans.max_stops { fail Rejection.bad_route }
+  Route { capacity: parse_bytes(capacity), villages }
 }

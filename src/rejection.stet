@@ -5,6 +5,7 @@ pub table Rejection | message: Str {
   bad_name          | "a name is 1 to 64 of a-z, 0-9 and -"
   bad_number        | "a number is malformed or out of range"
   bad_pieces        | "list pieces as in atlas:0-2,4 or atlas:none"
+  bad_route         | "a route has at most 32 villages, each named once"
   too_many_pieces   | "a book has at most 1000 pieces, so make them larger"
   book_differs      | "that book is already cut another way"
   unknown_book      | "there is no such book"

@@ -1,8 +1,11 @@
 // The saved data, and the changes that can be made to it. A change that fails is discarded whole.
+import bitset { BitSet }
 import server/saved_state
 import server/store
 import ./books { Book }
 import ./names { Name }
+import ./needs { Need }
+import ./plans { Plan, Route }
 import ./receipts { Holding, Receipts, Verdict }
 import ./rejection { Rejection }
 
@@ -42,7 +45,7 @@ pub fn State.add_book(edit self, title: Name, book: Book) {
   @books.insert(title, book)
 }
 
-pub fn State.book(self, title: Name) -> Book { @books.get(title) else fail Rejection.unknown_book }
+fn State.book(self, title: Name) -> Book { @books.get(title) else fail Rejection.unknown_book }
 
 // ## Villages
 
@@ -53,7 +56,7 @@ pub fn State.add_village(edit self, village: Name) {
 }
 
 // The books that a village has asked for, in the order that it asked.
-pub fn State.wants(self, village: Name) -> List<Name> {
+fn State.wants(self, village: Name) -> List<Name> {
   @villages.get(village)?.wants else fail Rejection.unknown_village
 }
 
@@ -82,4 +85,27 @@ pub fn State.take_receipt(edit self, village: Name, title: Name, holding: Holdin
   verdict = @receipts.record(village, title, holding)
   if verdict is :conflicting { fail Rejection.receipt_differs }
   verdict
+}
+
+// ## Plans
+
+pub fn State.needs_of(self, village: Name) -> List<Need> {
+  @wants(village).map(title => @need(village, title))
+}
+
+fn State.need(self, village: Name, title: Name) -> Need {
+  // A plan takes a piece as delivered exactly when that village's newest receipt lists it.
+  claim if succeeds {
+    every piece: Int {
+      result.confirmed.has(piece)
+        == (@receipts.known(village, title) is some(holding) and holding.pieces.has(piece))
+    }
+  }
+
+  newest = @receipts.holding(village, title)
+  Need { title, book: @book(title), confirmed: newest?.pieces else BitSet() }
+}
+
+pub fn State.plan(self, route: Route) -> Plan {
+  plans.make(route, route.villages.map(village => @needs_of(village)))
 }

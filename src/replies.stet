@@ -1,0 +1,24 @@
+// Writes the lines of replies. README.md describes them.
+import ./needs { Need }
+import ./pieces
+import ./plans { Plan }
+
+pub fn plan_lines(plan: Plan) -> List<Text> {
+  var lines: List<Text> = ["CARD {plan.load.used} of {plan.load.capacity}"]
+  for title, part in plan.load.cargo {
+    lines.push("CARRY {title} {pieces.format(part.pieces)} {part.bytes}")
+  }
+
+  for stop in plan.stops {
+    for title, drop in stop.drops {
+      lines.push("DROP {stop.village} {title} {pieces.format(drop.pieces)} {drop.outlook.name}")
+    }
+  }
+
+  lines
+}
+
+pub fn status_line(need: Need) -> Text {
+  confirmed = pieces.format(need.confirmed)
+  "WANTS {need.title} confirmed {confirmed} missing {pieces.format(need.missing())}"
+}
