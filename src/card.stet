@@ -4,8 +4,7 @@ import ./books { Book, ByteCount }
 import ./names { Name }
 
 // The part of one book that's on the card.
-pub type Cargo { pub readonly book: Book, pub readonly pieces: BitSet, pub readonly bytes: Size }
-  claim @bytes == @book.bytes_in(@pieces)
+pub data Cargo { book: Book, pieces: BitSet = BitSet(), bytes: Size = 0 }
 
 pub type Card {
   pub readonly capacity: ByteCount,
@@ -13,6 +12,7 @@ pub type Card {
   pub readonly cargo: Map<Name, Cargo> = Map(),
 }
   // **A piece takes space once,** whoever it's for.
+  claim every _, part in @cargo { part.bytes == part.book.bytes_in(part.pieces) }
   claim @used == @cargo.values().sum(part => part.bytes)
   // **The load never exceeds the card.**
   claim @used <= @capacity
@@ -43,16 +43,10 @@ pub fn Card.add(edit self, title: Name, book: Book, piece: Size) {
 
   size = book.piece_size(piece)
   if size > @room() or @has(title, piece) { return }
-  @cargo.get_or_insert(title, Cargo.empty(book)).add(piece)
+  edit part = @cargo.get_or_insert(title, Cargo { book })
+  spec before = part.pieces
+  part.pieces.add(piece)
+  part.bytes += size
+  proof books.one_more_piece(book, before, part.pieces, piece)
   @used += size
-}
-
-fn Cargo.empty(book: Book) -> Cargo { Cargo { book, pieces: BitSet(), bytes: 0 } }
-
-fn Cargo.add(edit self, piece: Size) {
-  require piece < @book.piece_count(), not @pieces.has(piece)
-
-  @bytes += @book.piece_size(piece)
-  @pieces.add(piece)
-  proof books.one_more_piece(@book, old @pieces, @pieces, piece)
 }

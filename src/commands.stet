@@ -4,7 +4,7 @@ import ./replies
 import ./state { State }
 
 // Returns the lines of the reply.
-pub fn run(edit state: State, command: Command) -> List<Text> {
+pub fn run(edit state: State, command: Command, now: Moment) -> List<Text> {
   // **Only a receipt counts as a delivery.** No other command changes what's confirmed.
   claim if command is not :receipt(_, _) { identical(state.receipts, old state.receipts) }
 
@@ -16,6 +16,7 @@ pub fn run(edit state: State, command: Command) -> List<Text> {
     :receipt(village, holdings) => return holdings.map(((title, holding)) => {
       "BOOK {title} {state.take_receipt(village, title, holding).name}"
     })
+    :load(trip, route) => return replies.plan_lines(state.load(trip, route, now))
   }
 
   []
@@ -25,5 +26,7 @@ pub fn answer(state: State, query: Query) -> List<Text> {
   match query {
     :status(village) => state.needs_of(village).map(replies.status_line)
     :plan(route) => replies.plan_lines(state.plan(route))
+    :trip(number) => replies.plan_lines(state.trips.get(number).plan)
+    :trips => replies.trip_lines(state.trips)
   }
 }

@@ -1,7 +1,7 @@
 import ./protocol
 
 // A library with no network or disk.
-type Library { state: State = State.new() }
+type Library { state: State = State.new(), now: Moment = Moment.epoch() }
 
 // Returns the reply's lines. As in the store, a request that fails changes nothing.
 fn Library.ask(edit self, line: Str) -> List<Text> {
@@ -9,7 +9,7 @@ fn Library.ask(edit self, line: Str) -> List<Text> {
     :query(query) => answer(@state, query)
     :command(command) => {
       var draft = copy @state
-      lines = run(edit draft, command)
+      lines = run(edit draft, command, @now)
       @state = draft
       lines
     }
@@ -142,4 +142,48 @@ test "a bad route is refused" {
   expect library.ask("PLAN 900 plato glria") fails :unknown_village
   expect library.ask("PLAN 900 plato gloria plato") fails :bad_route
   expect library.ask("PLAN 900 {List.filled_by(33, n => "v{n}").join(" ")}") fails :bad_route
+}
+
+// ## Trips
+
+test "loading a card follows the plan, and confirms nothing" {
+  var library = library_after(["WANT gloria atlas"])
+  preview = library.ask("PLAN 900 gloria plato")
+  expect library.ask("TRIPS") == []
+  expect library.ask("LOAD 1 900 gloria plato") == preview
+  expect library.ask("TRIPS") == ["TRIP 1 1970-01-01T00:00:00.000Z 900 gloria plato"]
+  expect library.confirmed("gloria") == ["none"]
+}
+
+test "a trip's list stays the same, whatever has happened since" {
+  var library = library_after(["WANT gloria atlas"])
+  list = library.ask("LOAD 1 900 gloria")
+  library.tell(["WANT gloria poems", "RECEIPT gloria 1 1 atlas:0-4"])
+  expect library.ask("LOAD 1 900 gloria") == list
+  expect library.ask("TRIP 1") == list
+  expect library.ask("TRIPS").size == 1
+}
+
+test "a trip's number can't be reused, skipped or confirmed early" {
+  var library = library_after(["LOAD 1 900 gloria"])
+  expect library.ask("LOAD 1 800 gloria") fails :trip_differs
+  expect library.ask("LOAD 1 900 plato") fails :trip_differs
+  expect library.ask("LOAD 3 900 gloria") fails :not_next_trip
+  expect library.ask("LOAD 0 900 gloria") fails :unknown_trip
+  expect library.ask("RECEIPT gloria 2 1 atlas:0") fails :unknown_trip
+}
+
+test "a later trip's receipt is newer, even if the school's count has started again" {
+  var library = library_after(["WANT gloria atlas", "LOAD 1 900 gloria", "LOAD 2 900 gloria"])
+  library.tell(["RECEIPT gloria 1 70 atlas:0-4", "RECEIPT gloria 2 1 atlas:3"])
+  expect library.ask("RECEIPT gloria 1 71 atlas:0-4") == ["BOOK atlas stale"]
+  expect library.confirmed("gloria") == ["3"]
+}
+
+test "only the last 100 trips are kept, but an earlier one's receipt still counts" {
+  var library = library_after([])
+  for trip in 1..=101 { library.tell(["LOAD {trip} 900 gloria"]) }
+  expect library.ask("TRIPS").size == 100
+  expect library.ask("LOAD 1 900 gloria") fails :unknown_trip
+  expect library.ask("RECEIPT gloria 1 1 atlas:0") == ["BOOK atlas recorded"]
 }

@@ -6,6 +6,8 @@ import ./names { Name }
 import ./needs { Need }
 
 pub fn fill_card(capacity: ByteCount, wanted: [Need]) -> Card {
+  claim result.used <= capacity
+
   var load = Card(capacity)
   missing = demands_for(wanted, need => need.missing())
   finish_books(edit load, missing)

@@ -1,6 +1,6 @@
 // A plan for one route: what goes on the card, and what each stop gets from it.
 import ./books { ByteCount }
-import ./card { Card }
+import ./card { Cargo }
 import ./names { Name }
 import ./needs { Drop, Need }
 import ./planner
@@ -12,13 +12,15 @@ pub data Route { capacity: ByteCount, villages: List<Name> }
 // A stop has a drop for each book that it wants and hasn't confirmed in full.
 pub data Stop { village: Name, drops: Map<Name, Drop> }
 
-pub data Plan { load: Card, stops: List<Stop> }
+pub data Plan { capacity: ByteCount, used: Size, cargo: Map<Name, Cargo>, stops: List<Stop> }
+  where used <= capacity
 
 // `wanted` has a list of needs for each village on the route.
 pub fn make(route: Route, wanted: [List<Need>]) -> Plan {
   require wanted.size == route.villages.size
 
-  claim result.load.used <= route.capacity
+  claim result.used <= route.capacity
+  claim result.used == result.cargo.values().sum(part => part.book.bytes_in(part.pieces))
 
   load = planner.fill_card(route.capacity, wanted.flat_map(list => list))
   var stops = List<Stop>()
@@ -27,5 +29,9 @@ pub fn make(route: Route, wanted: [List<Need>]) -> Plan {
     stops.push(Stop { village, drops })
   }
 
-  Plan { load, stops }
+  Plan { capacity: route.capacity, used: load.used, cargo: load.cargo, stops }
+}
+
+pub fn Plan.route(self) -> Route {
+  Route { capacity: @capacity, villages: @stops.map(stop => stop.village) }
 }

@@ -9,7 +9,7 @@ import ./rejection { Rejection }
 // A query only reads, and a command changes what's saved.
 pub type Request = query(Query) | command(Command)
 
-pub type Query = status(village: Name) | plan(Route)
+pub type Query = status(village: Name) | plan(Route) | trip(number: Size) | trips
 
 pub type Command =
   | add_book(title: Name, book: Book)
@@ -17,6 +17,7 @@ pub type Command =
   | want(village: Name, title: Name)
   | cancel(village: Name, title: Name)
   | receipt(village: Name, holdings: List<(Name, Holding)>)
+  | load(trip: Size, route: Route)
 
 pub fn parse(line: [u8]) -> Request {
   text = line.utf8() else fail Rejection.unknown_command
@@ -31,15 +32,20 @@ pub fn parse(line: [u8]) -> Request {
       stamp = Stamp { trip: parse_number(trip), serial: parse_number(serial) }
       :command(:receipt(parse_name(village), words[4..].map(word => parse_holding(word, stamp))))
     }
+    ["LOAD", trip, capacity, _, ..] =>
+      :command(:load(parse_number(trip), parse_route(capacity, words[3..])))
     ["STATUS", village] => :query(:status(parse_name(village)))
     ["PLAN", capacity, _, ..] => :query(:plan(parse_route(capacity, words[2..])))
+    ["TRIP", number] => :query(:trip(parse_number(number)))
+    ["TRIPS"] => :query(:trips)
     [word, ..] if is_command(word) => fail Rejection.bad_arguments
     else => fail Rejection.unknown_command
   }
 }
 
 fn is_command(word: Str) -> Bool {
-  word is "BOOK" | "VILLAGE" | "WANT" | "CANCEL" | "RECEIPT" | "STATUS" | "PLAN"
+  word is "BOOK" | "VILLAGE" | "WANT" | "CANCEL" | "RECEIPT" | "LOAD" | "STATUS" | "PLAN" | "TRIP"
+    | "TRIPS"
 }
 
 fn parse_name(word: Str) -> Name { Name.of(word) else fail Rejection.bad_name }

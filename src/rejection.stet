@@ -11,6 +11,9 @@ pub table Rejection | message: Str {
   unknown_book      | "there is no such book"
   unknown_village   | "there is no such village"
   unknown_piece     | "the book has no such piece"
+  unknown_trip      | "that trip hasn't been loaded, or is no longer kept"
+  not_next_trip     | "a new trip's number is one more than the last in TRIPS"
+  trip_differs      | "that trip was loaded for another card or route"
   receipt_differs   | "a receipt with that trip and serial listed other pieces"
   quota             | "the server keeps no more of these"
 }

@@ -2,10 +2,11 @@
 import ./needs { Need }
 import ./pieces
 import ./plans { Plan }
+import ./trips { Trips }
 
 pub fn plan_lines(plan: Plan) -> List<Text> {
-  var lines: List<Text> = ["CARD {plan.load.used} of {plan.load.capacity}"]
-  for title, part in plan.load.cargo {
+  var lines: List<Text> = ["CARD {plan.used} of {plan.capacity}"]
+  for title, part in plan.cargo {
     lines.push("CARRY {title} {pieces.format(part.pieces)} {part.bytes}")
   }
 
@@ -21,4 +22,15 @@ pub fn plan_lines(plan: Plan) -> List<Text> {
 pub fn status_line(need: Need) -> Text {
   confirmed = pieces.format(need.confirmed)
   "WANTS {need.title} confirmed {confirmed} missing {pieces.format(need.missing())}"
+}
+
+pub fn trip_lines(history: Trips) -> List<Text> {
+  var lines = List<Text>()
+  for row in history.recent.all() {
+    trip = row.value()
+    route = trip.plan.route()
+    lines.push("TRIP {row.key()} {trip.loaded_at} {route.capacity} {route.villages.join(" ")}")
+  }
+
+  lines
 }

@@ -8,6 +8,7 @@ import ./needs { Need }
 import ./plans { Plan, Route }
 import ./receipts { Holding, Receipts, Verdict }
 import ./rejection { Rejection }
+import ./trips { Trip, Trips }
 
 const max_books = 10_000
 const max_villages = 1_000
@@ -20,6 +21,7 @@ pub type State {
   books: store.Table<Name, Book> = store.Table(max_rows: max_books),
   villages: store.Table<Name, Village> = store.Table(max_rows: max_villages),
   pub readonly receipts: Receipts = Receipts(),
+  pub readonly trips: Trips = Trips(),
 }
 
 pub State is store.Tables
@@ -82,6 +84,9 @@ pub fn State.take_receipt(edit self, village: Name, title: Name, holding: Holdin
   piece_count = @book(title).piece_count()
   if holding.pieces.first_from(piece_count) is not none { fail Rejection.unknown_piece }
 
+  // A receipt from a trip that's still to come would make the true ones look stale.
+  if holding.stamp.trip > @trips.last { fail Rejection.unknown_trip }
+
   verdict = @receipts.record(village, title, holding)
   if verdict is :conflicting { fail Rejection.receipt_differs }
   verdict
@@ -108,4 +113,20 @@ fn State.need(self, village: Name, title: Name) -> Need {
 
 pub fn State.plan(self, route: Route) -> Plan {
   plans.make(route, route.villages.map(village => @needs_of(village)))
+}
+
+// Plans a trip and records it. A reader that lost the reply can ask again, and gets the same plan.
+pub fn State.load(edit self, number: Size, route: Route, now: Moment) -> Plan {
+  claim if succeeds { result.used <= route.capacity }
+
+  if number <= @trips.last {
+    plan = @trips.get(number).plan
+    if plan.route() != route { fail Rejection.trip_differs }
+    return plan
+  }
+
+  if number != @trips.last + 1 { fail Rejection.not_next_trip }
+  plan = @plan(route)
+  @trips.add(Trip { loaded_at: now, plan })
+  plan
 }

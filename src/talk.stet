@@ -66,7 +66,7 @@ fn respond(request: [u8]) -> List<Text> {
   match protocol.parse(request) {
     :query(query) => commands.answer(database.state(), query)
     :command(command) =>
-      database.change(rules.no_caller(), (state, _) => commands.run(edit state, command))
+      database.change(rules.no_caller(), (state, tx) => commands.run(edit state, command, tx.now))
   }
 }
 
