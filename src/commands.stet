@@ -1,10 +1,11 @@
 // Carries out requests. Nothing here waits, so its tests need no fakes.
+import ./needs { Timing }
 import ./protocol { Command, Query }
 import ./replies
 import ./state { State }
 
 // Returns the lines of the reply.
-pub fn run(edit state: State, command: Command, now: Moment) -> List<Text> {
+pub fn run(edit state: State, command: Command, timing: Timing) -> List<Text> {
   // **Only a receipt counts as a delivery.** No other command changes what's confirmed.
   claim if command is not :receipt(_, _) { identical(state.receipts, old state.receipts) }
 
@@ -16,16 +17,16 @@ pub fn run(edit state: State, command: Command, now: Moment) -> List<Text> {
     :receipt(village, holdings) => return holdings.map(((title, holding)) => {
       "BOOK {title} {state.take_receipt(village, title, holding).name}"
     })
-    :load(trip, route) => return replies.plan_lines(state.load(trip, route, now))
+    :load(trip, route) => return replies.plan_lines(state.load(trip, route, timing))
   }
 
   []
 }
 
-pub fn answer(state: State, query: Query) -> List<Text> {
+pub fn answer(state: State, query: Query, timing: Timing) -> List<Text> {
   match query {
-    :status(village) => state.needs_of(village).map(replies.status_line)
-    :plan(route) => replies.plan_lines(state.plan(route))
+    :status(village) => state.needs_of(village, timing).map(replies.status_line)
+    :plan(route) => replies.plan_lines(state.plan(route, timing))
     :trip(number) => replies.plan_lines(state.trips.get(number).plan)
     :trips => replies.trip_lines(state.trips)
   }

@@ -1,15 +1,18 @@
 import ./protocol
 
+const day = 24h
+
 // A library with no network or disk.
 type Library { state: State = State.new(), now: Moment = Moment.epoch() }
 
 // Returns the reply's lines. As in the store, a request that fails changes nothing.
 fn Library.ask(edit self, line: Str) -> List<Text> {
+  timing = Timing { now: @now, patience: day * 60 }
   match protocol.parse(line) {
-    :query(query) => answer(@state, query)
+    :query(query) => answer(@state, query, timing)
     :command(command) => {
       var draft = copy @state
-      lines = run(edit draft, command, @now)
+      lines = run(edit draft, command, timing)
       @state = draft
       lines
     }
@@ -53,7 +56,7 @@ test "a request stands until it's canceled, however often it's made" {
   expect library.ask("STATUS plato") == []
 
   library.tell(["CANCEL gloria poems", "CANCEL gloria poems"])
-  expect library.ask("STATUS gloria") == ["WANTS atlas confirmed none missing 0-4"]
+  expect library.ask("STATUS gloria") == ["WANTS atlas confirmed none awaited none missing 0-4"]
 }
 
 test "a misspelled village or book is refused" {
@@ -135,6 +138,13 @@ test "nothing is carried for a village that's off the route" {
   expect library.ask("PLAN 900 plato") == ["CARD 0 of 900"]
 }
 
+test "a book that's confirmed in full is left out, until a receipt reports a loss" {
+  var library = library_after(["WANT gloria poems", "RECEIPT gloria 0 1 poems:0-1"])
+  expect library.ask("PLAN 900 gloria") == ["CARD 0 of 900"]
+  library.tell(["RECEIPT gloria 0 2 poems:0"])
+  expect library.ask("PLAN 900 gloria").has("DROP gloria poems 1 finishes")
+}
+
 test "a bad route is refused" {
   var library = library_after([])
   expect library.ask("PLAN 900") fails :bad_arguments
@@ -186,4 +196,50 @@ test "only the last 100 trips are kept, but an earlier one's receipt still count
   expect library.ask("TRIPS").size == 100
   expect library.ask("LOAD 1 900 gloria") fails :unknown_trip
   expect library.ask("RECEIPT gloria 1 1 atlas:0") == ["BOOK atlas recorded"]
+}
+
+// ## Deliveries that aren't confirmed
+
+// Pieces 0 to 2 of the atlas have left for Gloria.
+fn after_first_trip() -> Library { library_after(["WANT gloria atlas", "LOAD 1 300 gloria"]) }
+
+test "awaited pieces give way to missing ones, and go again only in spare room" {
+  var library = after_first_trip()
+  expect library.ask("STATUS gloria") == ["WANTS atlas confirmed none awaited 0-2 missing 3-4"]
+  expect library.ask("PLAN 150 gloria").has("DROP gloria atlas 3-4 likely")
+  expect library.ask("PLAN 300 gloria").has("DROP gloria atlas 0,3-4 likely")
+  expect library.ask("PLAN 450 gloria").has("DROP gloria atlas 0-4 finishes")
+}
+
+test "a piece is awaited only where it was sent" {
+  var library = after_first_trip()
+  library.tell(["WANT plato atlas"])
+  expect library.ask("STATUS plato") == ["WANTS atlas confirmed none awaited none missing 0-4"]
+}
+
+test "a receipt settles the trips before it, and not those after" {
+  var library = after_first_trip()
+  library.tell(["LOAD 2 150 gloria", "RECEIPT gloria 0 1 atlas:none"])
+  expect library.ask("STATUS gloria") == ["WANTS atlas confirmed none awaited 0-4 missing none"]
+  library.tell(["RECEIPT gloria 1 2 atlas:0,2"])
+  expect library.ask("STATUS gloria") == ["WANTS atlas confirmed 0,2 awaited 3-4 missing 1"]
+}
+
+test "after 60 days of silence a piece is missing again, but its receipt still counts" {
+  var library = after_first_trip()
+  library.now += day * 60 - 1ms
+  expect library.ask("STATUS gloria") == ["WANTS atlas confirmed none awaited 0-2 missing 3-4"]
+  library.now += 1ms
+  expect library.ask("STATUS gloria") == ["WANTS atlas confirmed none awaited none missing 0-4"]
+  expect library.ask("PLAN 150 gloria").has("DROP gloria atlas 3-4 unfinished")
+  library.tell(["RECEIPT gloria 1 1 atlas:0-2"])
+  expect library.ask("PLAN 150 gloria").has("DROP gloria atlas 3-4 finishes")
+}
+
+test "a trip that a wrong clock dated years ahead isn't waited for" {
+  var library = after_first_trip()
+  library.now -= 1h
+  expect library.ask("STATUS gloria") == ["WANTS atlas confirmed none awaited 0-2 missing 3-4"]
+  library.now -= day * 3_650
+  expect library.ask("STATUS gloria") == ["WANTS atlas confirmed none awaited none missing 0-4"]
 }

@@ -1,4 +1,4 @@
-// TOKENS=NAME:TOKEN donkey --listen HOST:PORT [--data DIR]
+// TOKENS=NAME:TOKEN donkey --listen HOST:PORT [--data DIR] [--patience-days N]
 //
 // Plans what a traveling library's memory card carries to each village. README.md has the protocol.
 import cli
@@ -11,9 +11,12 @@ import server/saved_state
 import ./state { database }
 import ./talk
 
+type Days = Int where 1 <= it
+
 data Options is cli.Cli {
-  listen: net.Address,  // where the card's reader connects
-  data: cli.File?,      // the folder that holds the library's records (data by default)
+  listen: net.Address,       // where the card's reader connects
+  data: cli.File?,           // the folder that holds the library's records (data by default)
+  patience_days: Days = 60,  // how long to wait for a receipt before planning a piece again
 }
 
 fn serve(options: Options, tokens: config.Tokens) {
@@ -23,7 +26,7 @@ fn serve(options: Options, tokens: config.Tokens) {
     address.port,
     talk.options,
     port => Console.line("listening on {address.line_with_port(port)}"),
-    connection => talk.handle_connection(edit connection, tokens),
+    connection => talk.handle_connection(edit connection, tokens, 24h * options.patience_days),
     talk.send_goodbye,
   )
   if not has_listened { tasks.quit(1) }

@@ -3,18 +3,68 @@ import bitset { BitSet }
 import ./books { Book }
 import ./card { Card }
 import ./names { Name }
+import ./receipts { Holding }
+
+// The pieces of one book that a trip set out to leave at one village.
+pub data Delivery { trip: Int, loaded_at: Moment, pieces: BitSet }
+
+// `patience` is how long a delivery may go without a receipt.
+pub data Timing { now: Moment, patience: Duration }
+
+// A date far ahead came from a wrong clock, and mustn't keep a village waiting until then.
+fn Delivery.is_overdue(self, timing: Timing) -> Bool {
+  timing.now - @loaded_at >= timing.patience or @loaded_at - timing.now >= timing.patience
+}
 
 pub data Need {
   title: Name,
   book: Book,
-  confirmed: BitSet,  // on the village's newest receipt
+  confirmed: BitSet,           // on the village's newest receipt
+  awaited: BitSet = BitSet(),  // sent since that receipt, and probably there
+  overdue: BitSet = BitSet(),  // sent since that receipt, but too long ago to count on
 }
 
-// The pieces that the village still has to be sent.
-pub fn Need.missing(self) -> BitSet { @confirmed.complement(@book.piece_count()) }
+pub fn Need.new(
+  title: Name,
+  book: Book,
+  newest: Holding?,
+  deliveries: [Delivery],
+  timing: Timing,
+) -> Need {
+  var need = Need { title, book, confirmed: newest?.pieces else BitSet() }
+  for delivery in deliveries {
+    // A receipt from that trip or a later one has settled it: what isn't listed was lost.
+    if newest is some(holding) and holding.stamp.trip >= delivery.trip { continue }
+    if delivery.is_overdue(timing) {
+      need.overdue.add_all(delivery.pieces)
+    } else {
+      need.awaited.add_all(delivery.pieces)
+    }
+  }
+
+  need.awaited.remove_all(need.confirmed)
+  need.overdue.retain_all(need.missing())
+  need
+}
+
+pub fn Need.unconfirmed(self) -> BitSet { @confirmed.complement(@book.piece_count()) }
+
+// The pieces that the village still has to be sent, including the overdue ones.
+pub fn Need.missing(self) -> BitSet { without(@unconfirmed(), @awaited) }
+
+// The pieces that can't be there, since they were never sent or a receipt has left them out.
+pub fn Need.surely_missing(self) -> BitSet { without(@missing(), @overdue) }
+
+fn without(take pieces: BitSet, others: BitSet) -> BitSet {
+  pieces.remove_all(others)
+  pieces
+}
 
 // Whether a village will have the whole book once the card has been there.
-pub type Outlook = finishes | unfinished
+pub type Outlook =
+  | finishes
+  | likely  // It will, if the awaited pieces did arrive.
+  | unfinished
 
 // The pieces of one book to copy from the card at one stop.
 pub data Drop { pieces: BitSet, outlook: Outlook }
@@ -31,10 +81,20 @@ pub fn Need.drop_from(self, load: Card) -> Drop {
   // **A book is promised** exactly when each piece is on the village's receipt or on the card.
   claim (result.outlook is :finishes)
     == every piece in 0..count { @confirmed.has(piece) or load.has(@title, piece) }
+  claim (result.outlook is not :unfinished) == every piece in 0..count {
+    @confirmed.has(piece) or load.has(@title, piece) or @awaited.has(piece)
+  }
 
   loaded = load.pieces_of(@title)
-  var pieces = @confirmed.complement(@book.piece_count())
-  outlook: Outlook = if loaded.has_all(pieces) { :finishes } else { :unfinished }
+  var pieces = @unconfirmed()
+  outlook: Outlook = if loaded.has_all(pieces) {
+    :finishes
+  } else if loaded.has_all(@missing()) {
+    :likely
+  } else {
+    :unfinished
+  }
+
   pieces.retain_all(loaded)
   Drop { pieces, outlook }
 }

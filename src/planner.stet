@@ -11,7 +11,15 @@ pub fn fill_card(capacity: ByteCount, wanted: [Need]) -> Card {
   var load = Card(capacity)
   missing = demands_for(wanted, need => need.missing())
   finish_books(edit load, missing)
+
+  // Overdue pieces come second, or a silent village would get the start of a long book forever.
+  add_most_wanted(edit load, demands_for(wanted, need => need.surely_missing()))
   add_most_wanted(edit load, missing)
+
+  // Spare room costs nothing, so it carries awaited pieces again, in case they were lost.
+  unconfirmed = demands_for(wanted, need => need.unconfirmed())
+  finish_books(edit load, unconfirmed)
+  add_most_wanted(edit load, unconfirmed)
   load
 }
 

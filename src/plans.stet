@@ -25,7 +25,8 @@ pub fn make(route: Route, wanted: [List<Need>]) -> Plan {
   load = planner.fill_card(route.capacity, wanted.flat_map(list => list))
   var stops = List<Stop>()
   for index, village in route.villages {
-    drops = Map.of(wanted[index], need => (need.title, need.drop_from(load)))
+    open = wanted[index].filter(need => not need.unconfirmed().is_empty())
+    drops = Map.of(open, need => (need.title, need.drop_from(load)))
     stops.push(Stop { village, drops })
   }
 

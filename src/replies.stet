@@ -21,7 +21,9 @@ pub fn plan_lines(plan: Plan) -> List<Text> {
 
 pub fn status_line(need: Need) -> Text {
   confirmed = pieces.format(need.confirmed)
-  "WANTS {need.title} confirmed {confirmed} missing {pieces.format(need.missing())}"
+  awaited = pieces.format(need.awaited)
+  missing = pieces.format(need.missing())
+  "WANTS {need.title} confirmed {confirmed} awaited {awaited} missing {missing}"
 }
 
 pub fn trip_lines(history: Trips) -> List<Text> {

@@ -1,10 +1,9 @@
 // The saved data, and the changes that can be made to it. A change that fails is discarded whole.
-import bitset { BitSet }
 import server/saved_state
 import server/store
 import ./books { Book }
 import ./names { Name }
-import ./needs { Need }
+import ./needs { Delivery, Need, Timing }
 import ./plans { Plan, Route }
 import ./receipts { Holding, Receipts, Verdict }
 import ./rejection { Rejection }
@@ -94,11 +93,12 @@ pub fn State.take_receipt(edit self, village: Name, title: Name, holding: Holdin
 
 // ## Plans
 
-pub fn State.needs_of(self, village: Name) -> List<Need> {
-  @wants(village).map(title => @need(village, title))
+pub fn State.needs_of(self, village: Name, timing: Timing) -> List<Need> {
+  deliveries = @trips.deliveries_to(village)
+  @wants(village).map(title => @need(village, title, deliveries.get(title) else [], timing))
 }
 
-fn State.need(self, village: Name, title: Name) -> Need {
+fn State.need(self, village: Name, title: Name, deliveries: [Delivery], timing: Timing) -> Need {
   // A plan takes a piece as delivered exactly when that village's newest receipt lists it.
   claim if succeeds {
     every piece: Int {
@@ -107,16 +107,15 @@ fn State.need(self, village: Name, title: Name) -> Need {
     }
   }
 
-  newest = @receipts.holding(village, title)
-  Need { title, book: @book(title), confirmed: newest?.pieces else BitSet() }
+  Need(title, @book(title), @receipts.holding(village, title), deliveries, timing)
 }
 
-pub fn State.plan(self, route: Route) -> Plan {
-  plans.make(route, route.villages.map(village => @needs_of(village)))
+pub fn State.plan(self, route: Route, timing: Timing) -> Plan {
+  plans.make(route, route.villages.map(village => @needs_of(village, timing)))
 }
 
 // Plans a trip and records it. A reader that lost the reply can ask again, and gets the same plan.
-pub fn State.load(edit self, number: Size, route: Route, now: Moment) -> Plan {
+pub fn State.load(edit self, number: Size, route: Route, timing: Timing) -> Plan {
   claim if succeeds { result.used <= route.capacity }
 
   if number <= @trips.last {
@@ -126,7 +125,7 @@ pub fn State.load(edit self, number: Size, route: Route, now: Moment) -> Plan {
   }
 
   if number != @trips.last + 1 { fail Rejection.not_next_trip }
-  plan = @plan(route)
-  @trips.add(Trip { loaded_at: now, plan })
+  plan = @plan(route, timing)
+  @trips.add(Trip { loaded_at: timing.now, plan })
   plan
 }

@@ -6,6 +6,7 @@ import server/config
 import server/listener
 import server/rules
 import ./commands
+import ./needs { Timing }
 import ./protocol
 import ./rejection { Rejection }
 import ./state { database }
@@ -21,7 +22,11 @@ pub const options: listener.Options = listener.Options {
   memory_per_connection: 1 << 20,
 }
 
-pub fn handle_connection(edit connection: listener.Connection, tokens: config.Tokens) {
+pub fn handle_connection(
+  edit connection: listener.Connection,
+  tokens: config.Tokens,
+  patience: Duration,
+) {
   connection.mark_idle()
   greeting = connection.read_line(max_greeting_size).utf8_lossy()
   ["HELLO", token] = greeting.words().list()[..]
@@ -30,18 +35,18 @@ pub fn handle_connection(edit connection: listener.Connection, tokens: config.To
   match auth_throttle.verify_token_text(connection.socket, token, tokens) {
     :valid(_) => {
       connection.send("OK 0\n")
-      serve_reader(edit connection)
+      serve_reader(edit connection, patience)
     }
     :invalid => connection.send("ERR denied that token isn't known\n")
     :try_later => connection.send("ERR busy try again later\n")
   }
 }
 
-fn serve_reader(edit connection: listener.Connection) {
+fn serve_reader(edit connection: listener.Connection, patience: Duration) {
   loop {
     connection.mark_idle()  // A shutdown doesn't wait for a connection that is between requests.
     request = connection.read_line(max_line_size)
-    lines = respond(request) catch e {
+    lines = respond(request, patience) catch e {
       match e {
         Rejection(reason) => {
           connection.send("ERR {reason.name} {reason.message}\n")
@@ -62,11 +67,12 @@ fn serve_reader(edit connection: listener.Connection) {
   }
 }
 
-fn respond(request: [u8]) -> List<Text> {
+fn respond(request: [u8], patience: Duration) -> List<Text> {
   match protocol.parse(request) {
-    :query(query) => commands.answer(database.state(), query)
-    :command(command) =>
-      database.change(rules.no_caller(), (state, tx) => commands.run(edit state, command, tx.now))
+    :query(query) => commands.answer(database.state(), query, Timing { now: Clock.now(), patience })
+    :command(command) => database.change(rules.no_caller(), (state, tx) => {
+      commands.run(edit state, command, Timing { now: tx.now, patience })
+    })
   }
 }
 

@@ -1,5 +1,7 @@
 // The recent trips, each with the plan that its card was loaded by.
 import server/store
+import ./names { Name }
+import ./needs { Delivery }
 import ./plans { Plan }
 import ./rejection { Rejection }
 
@@ -25,4 +27,19 @@ pub fn Trips.add(edit self, take trip: Trip) {
   @last += 1
   @recent.insert(@last, trip)
   @recent.remove(@last - trips_kept)
+}
+
+// What was sent to a village, for each title, oldest first.
+pub fn Trips.deliveries_to(self, village: Name) -> Map<Name, List<Delivery>> {
+  var deliveries = Map<Name, List<Delivery>>()
+  for row in @recent.all() {
+    trip = row.value()
+    stop = trip.plan.stops.first_where(each => each.village == village) else continue
+    for title, drop in stop.drops {
+      delivery = Delivery { trip: row.key(), loaded_at: trip.loaded_at, pieces: drop.pieces }
+      deliveries.get_or_insert(title, []).push(delivery)
+    }
+  }
+
+  deliveries
 }
