@@ -18,6 +18,7 @@ pub fn run(edit state: State, command: Command, timing: Timing) -> List<Text> {
       "BOOK {title} {state.take_receipt(village, title, holding).name}"
     })
     :load(trip, route) => return replies.plan_lines(state.load(trip, route, timing))
+    :missed(trip, village) => state.mark_missed(trip, village)
   }
 
   []

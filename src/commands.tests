@@ -243,3 +243,17 @@ test "a trip that a wrong clock dated years ahead isn't waited for" {
   library.now -= day * 3_650
   expect library.ask("STATUS gloria") == ["WANTS atlas confirmed none awaited none missing 0-4"]
 }
+
+test "nothing is awaited from a trip that missed the village" {
+  var library = after_first_trip()
+  library.tell([
+    "WANT plato atlas",
+    "LOAD 2 900 gloria plato",
+    "MISSED 2 gloria",
+    "MISSED 2 gloria",
+  ])
+  expect library.ask("STATUS gloria") == ["WANTS atlas confirmed none awaited 0-2 missing 3-4"]
+  expect library.ask("STATUS plato") == ["WANTS atlas confirmed none awaited 0-4 missing none"]
+  expect library.ask("MISSED 1 plato") fails :not_on_route
+  expect library.ask("MISSED 3 plato") fails :unknown_trip
+}

@@ -18,6 +18,7 @@ pub type Command =
   | cancel(village: Name, title: Name)
   | receipt(village: Name, holdings: List<(Name, Holding)>)
   | load(trip: Size, route: Route)
+  | missed(trip: Size, village: Name)
 
 pub fn parse(line: [u8]) -> Request {
   text = line.utf8() else fail Rejection.unknown_command
@@ -34,6 +35,7 @@ pub fn parse(line: [u8]) -> Request {
     }
     ["LOAD", trip, capacity, _, ..] =>
       :command(:load(parse_number(trip), parse_route(capacity, words[3..])))
+    ["MISSED", trip, village] => :command(:missed(parse_number(trip), parse_name(village)))
     ["STATUS", village] => :query(:status(parse_name(village)))
     ["PLAN", capacity, _, ..] => :query(:plan(parse_route(capacity, words[2..])))
     ["TRIP", number] => :query(:trip(parse_number(number)))
@@ -44,8 +46,8 @@ pub fn parse(line: [u8]) -> Request {
 }
 
 fn is_command(word: Str) -> Bool {
-  word is "BOOK" | "VILLAGE" | "WANT" | "CANCEL" | "RECEIPT" | "LOAD" | "STATUS" | "PLAN" | "TRIP"
-    | "TRIPS"
+  word is "BOOK" | "VILLAGE" | "WANT" | "CANCEL" | "RECEIPT" | "LOAD" | "MISSED" | "STATUS" | "PLAN"
+    | "TRIP" | "TRIPS"
 }
 
 fn parse_name(word: Str) -> Name { Name.of(word) else fail Rejection.bad_name }

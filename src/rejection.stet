@@ -12,6 +12,7 @@ pub table Rejection | message: Str {
   unknown_village   | "there is no such village"
   unknown_piece     | "the book has no such piece"
   unknown_trip      | "that trip hasn't been loaded, or is no longer kept"
+  not_on_route      | "that village wasn't on that trip"
   not_next_trip     | "a new trip's number is one more than the last in TRIPS"
   trip_differs      | "that trip was loaded for another card or route"
   receipt_differs   | "a receipt with that trip and serial listed other pieces"

@@ -129,3 +129,5 @@ pub fn State.load(edit self, number: Size, route: Route, timing: Timing) -> Plan
   @trips.add(Trip { loaded_at: timing.now, plan })
   plan
 }
+
+pub fn State.mark_missed(edit self, trip: Size, village: Name) { @trips.mark_missed(trip, village) }

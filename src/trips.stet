@@ -7,7 +7,8 @@ import ./rejection { Rejection }
 
 const trips_kept = 100
 
-pub data Trip { loaded_at: Moment, plan: Plan }
+// `missed` has the villages on the route that the card never reached.
+pub data Trip { loaded_at: Moment, plan: Plan, missed: List<Name> = [] }
 
 // Trips are numbered from 1.
 pub type Trips {
@@ -29,11 +30,18 @@ pub fn Trips.add(edit self, take trip: Trip) {
   @recent.remove(@last - trips_kept)
 }
 
+pub fn Trips.mark_missed(edit self, number: Size, village: Name) {
+  edit trip = @recent.get_to_edit(number) else fail Rejection.unknown_trip
+  if not trip.plan.route().villages.has(village) { fail Rejection.not_on_route }
+  trip.missed.push_unique(village)
+}
+
 // What was sent to a village, for each title, oldest first.
 pub fn Trips.deliveries_to(self, village: Name) -> Map<Name, List<Delivery>> {
   var deliveries = Map<Name, List<Delivery>>()
   for row in @recent.all() {
     trip = row.value()
+    if trip.missed.has(village) { continue }
     stop = trip.plan.stops.first_where(each => each.village == village) else continue
     for title, drop in stop.drops {
       delivery = Delivery { trip: row.key(), loaded_at: trip.loaded_at, pieces: drop.pieces }
