@@ -257,3 +257,22 @@ test "nothing is awaited from a trip that missed the village" {
   expect library.ask("MISSED 1 plato") fails :not_on_route
   expect library.ask("MISSED 3 plato") fails :unknown_trip
 }
+
+test "a large book gets through, though new small ones could fill every card" {
+  var library = library_after(["WANT gloria atlas"]), drops = List<Text>()
+  for trip in 1..=4 {
+    for n in 0..4 {
+      library.tell(["BOOK news-{trip}-{n} 100 100", "WANT plato news-{trip}-{n}"])
+    }
+
+    drops += library.ask("LOAD {trip} 400 plato gloria").filter(line => line.contains("gloria"))
+  }
+
+  expect drops == [
+    "DROP gloria atlas none unfinished",
+    "DROP gloria atlas none unfinished",
+    "DROP gloria atlas 0-1 unfinished",
+    // The short last piece is then the cheapest way to finish a book.
+    "DROP gloria atlas 2-4 likely",
+  ]
+}

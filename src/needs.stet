@@ -6,7 +6,7 @@ import ./names { Name }
 import ./receipts { Holding }
 
 // The pieces of one book that a trip set out to leave at one village.
-pub data Delivery { trip: Int, loaded_at: Moment, pieces: BitSet }
+pub data Delivery { trip: Int, loaded_at: Moment, drop: Drop }
 
 // `patience` is how long a delivery may go without a receipt.
 pub data Timing { now: Moment, patience: Duration }
@@ -22,6 +22,7 @@ pub data Need {
   confirmed: BitSet,           // on the village's newest receipt
   awaited: BitSet = BitSet(),  // sent since that receipt, and probably there
   overdue: BitSet = BitSet(),  // sent since that receipt, but too long ago to count on
+  trips_waited: Size = 0,      // how many visits in a row have left the book unfinished
 }
 
 pub fn Need.new(
@@ -33,12 +34,14 @@ pub fn Need.new(
 ) -> Need {
   var need = Need { title, book, confirmed: newest?.pieces else BitSet() }
   for delivery in deliveries {
+    need.trips_waited = if delivery.drop.outlook is :unfinished { need.trips_waited + 1 } else { 0 }
+
     // A receipt from that trip or a later one has settled it: what isn't listed was lost.
     if newest is some(holding) and holding.stamp.trip >= delivery.trip { continue }
     if delivery.is_overdue(timing) {
-      need.overdue.add_all(delivery.pieces)
+      need.overdue.add_all(delivery.drop.pieces)
     } else {
-      need.awaited.add_all(delivery.pieces)
+      need.awaited.add_all(delivery.drop.pieces)
     }
   }
 

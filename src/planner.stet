@@ -5,10 +5,14 @@ import ./card { Card }
 import ./names { Name }
 import ./needs { Need }
 
+const long_wait = 2  // in visits to the village
+
 pub fn fill_card(capacity: ByteCount, wanted: [Need]) -> Card {
   claim result.used <= capacity
 
   var load = Card(capacity)
+  serve_longest_waits(edit load, wanted)
+
   missing = demands_for(wanted, need => need.missing())
   finish_books(edit load, missing)
 
@@ -34,6 +38,20 @@ fn demands_for(wanted: [Need], gap_of: fn(Need) -> BitSet) -> List<Demand> {
   }
 
   demands.values()
+}
+
+// ## Long waits
+
+// Small books would always beat a large one, so the longest waits get the first half of the card.
+// The last piece may go past the middle, or one that's larger than half would never get its turn.
+fn serve_longest_waits(edit load: Card, wanted: [Need]) {
+  waiting = wanted.filter(need => need.trips_waited >= long_wait)
+  for need in waiting.sorted_by(each => -each.trips_waited) {
+    for piece in need.surely_missing().iter() {
+      if load.used >= load.room() { return }
+      load.add(need.title, need.book, piece)
+    }
+  }
 }
 
 // ## Whole books

@@ -46,3 +46,10 @@ test "when no book fits, the pieces that most villages lack go first" {
 test "a short last piece fills the last of the card" {
   expect chosen(160, [need("atlas", 450)]) == "atlas:0,4"
 }
+
+test "the longest wait gets half of the card" {
+  tales = Need { ..need("tales", 900), trips_waited: 2 }
+  atlas = Need { ..need("atlas", 900), trips_waited: 3 }
+  expect chosen(400, [need("poems", 200), need("songs", 200), tales, atlas])
+    == "atlas:0-1 poems:0-1"
+}

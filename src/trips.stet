@@ -44,7 +44,7 @@ pub fn Trips.deliveries_to(self, village: Name) -> Map<Name, List<Delivery>> {
     if trip.missed.has(village) { continue }
     stop = trip.plan.stops.first_where(each => each.village == village) else continue
     for title, drop in stop.drops {
-      delivery = Delivery { trip: row.key(), loaded_at: trip.loaded_at, pieces: drop.pieces }
+      delivery = Delivery { trip: row.key(), loaded_at: trip.loaded_at, drop }
       deliveries.get_or_insert(title, []).push(delivery)
     }
   }
