@@ -1,27 +1,4 @@
-import ./protocol
-
-const day = 24h
-
-// A library with no network or disk.
-type Library { state: State = State.new(), now: Moment = Moment.epoch() }
-
-// Returns the reply's lines. As in the store, a request that fails changes nothing.
-fn Library.ask(edit self, line: Str) -> List<Text> {
-  timing = Timing { now: @now, patience: day * 60 }
-  match protocol.parse(line) {
-    :query(query) => answer(@state, query, timing)
-    :command(command) => {
-      var draft = copy @state
-      lines = run(edit draft, command, timing)
-      @state = draft
-      lines
-    }
-  }
-}
-
-fn Library.tell(edit self, lines: [Str]) {
-  for line in lines { _ = @ask(line) }
-}
+import ./helpers { day, Library }
 
 // A library with two books and two villages, after these requests.
 fn library_after(lines: [Str]) -> Library {
