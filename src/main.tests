@@ -1,15 +1,22 @@
 // These tests run the real main on a simulated network, disk and clock.
-import server/scenarios { checkpoint, power_loss, send_sigterm, start, write_bytes }
+import tasks
+import server/scenarios {
+  checkpoint, day, move_clock, power_loss, send_sigterm, set_disk_fault, start, write_bytes,
+}
 
 with scenarios
 
 const token = "0123456789abcdef0123"
 
 fn with_server(scenario: fn()) {
-  scenarios.run(main, settings: ["--listen", "127.0.0.1:8090", "TOKENS=reader:{token}"], () => {
-    sign_in("reader")
-    scenario()
-  })
+  scenarios.run(
+    main,
+    settings: ["--listen", "127.0.0.1:8090", "--patience-days", "30", "TOKENS=reader:{token}"],
+    () => {
+      sign_in("reader")
+      scenario()
+    },
+  )
 }
 
 // Sends a request on the named connection, which stays open. The reply is empty if none came.
@@ -59,5 +66,96 @@ test "a shutdown doesn't wait for an idle reader" {
     send_sigterm()
     expect since.exit_codes() == [0]
     expect checkpoint().at - since.at < 1000
+  })
+}
+
+// ## Trips and receipts
+
+const first_list = "OK 3\nCARD 300 of 300\nCARRY atlas 0-2 300\nDROP gloria atlas 0-2 unfinished"
+
+fn with_a_request(scenario: fn()) {
+  with_server(() => {
+    for request in ["BOOK atlas 450 100", "VILLAGE gloria", "WANT gloria atlas"] {
+      expect send("reader", request) == "OK 0"
+    }
+
+    scenario()
+  })
+}
+
+fn atlas_status(connection: Str) -> Text {
+  send(connection, "STATUS gloria").trim_prefix("OK 1\nWANTS atlas ")
+}
+
+test "a delivery is awaited for as long as --patience-days says" {
+  with_a_request(() => {
+    expect send("reader", "LOAD 1 300 gloria") == first_list
+    move_clock(day * 29)
+    expect atlas_status("reader") == "confirmed none awaited 0-2 missing 3-4"
+    move_clock(day)
+    expect atlas_status("reader") == "confirmed none awaited none missing 0-4"
+  })
+}
+
+test "a receipt that's refused partway changes nothing" {
+  with_a_request(() => {
+    expect send("reader", "RECEIPT gloria 0 1 atlas:0 atls:0").starts_with("ERR unknown_book ")
+    expect atlas_status("reader") == "confirmed none awaited none missing 0-4"
+  })
+}
+
+test "a receipt that can't be saved isn't acknowledged, and can be sent again" {
+  with_a_request(() => {
+    set_disk_fault(:full)
+    expect send("reader", "RECEIPT gloria 0 1 atlas:0").starts_with("ERR down ")
+    set_disk_fault(:ok)
+    sign_in("again")
+    expect send("again", "RECEIPT gloria 0 1 atlas:0") == "OK 1\nBOOK atlas recorded"
+  })
+}
+
+test "when receipts arrive at once, the newest wins" {
+  with_a_request(() => {
+    for n in 0..3 { sign_in("reader-{n}") }
+    _ = simulate(only: [], () => {
+      tasks.map_index(3, n => send("reader-{n}", "RECEIPT gloria 0 {n} atlas:{n}"))
+    })
+
+    expect atlas_status("reader") == "confirmed 2 awaited none missing 0-1,3-4"
+  })
+}
+
+test "when two readers load different cards as the same trip, one is refused" {
+  with_a_request(() => {
+    for n in 0..2 { sign_in("reader-{n}") }
+    replies = simulate(only: [], () => {
+      tasks.map_index(2, n => send("reader-{n}", "LOAD 1 {300 + n} gloria"))
+    })
+
+    expect replies.count(reply => reply.starts_with("OK 3\n")) == 1
+    expect replies.count(reply => reply.starts_with("ERR trip_differs ")) == 1
+  })
+}
+
+test "whatever fails, an acknowledged trip is kept, and asking again gives the same list" {
+  with_a_request(() => {
+    reply = simulate(() => send("reader", "LOAD 1 300 gloria"))
+    sign_in("again")
+    if reply.starts_with("OK") { expect send("again", "TRIP 1") == first_list }
+    expect send("again", "LOAD 1 300 gloria") == first_list
+    expect atlas_status("again") == "confirmed none awaited 0-2 missing 3-4"
+  })
+}
+
+test "whatever fails, an acknowledged receipt isn't undone by an older one" {
+  with_a_request(() => {
+    reply = simulate(() => send("reader", "RECEIPT gloria 0 2 atlas:0-3"))
+    sign_in("again")
+    late = send("again", "RECEIPT gloria 0 1 atlas:0")
+    if reply.starts_with("OK") or late == "OK 1\nBOOK atlas stale" {
+      expect atlas_status("again") == "confirmed 0-3 awaited none missing 4"
+    } else {
+      expect atlas_status("again") == "confirmed 0 awaited none missing 1-4"
+    }
   })
 }
