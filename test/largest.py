@@ -1,0 +1,92 @@
+#!/usr/bin/env python3
+"""Fills the built server to its quotas, loads the longest route, and kills and restarts it."""
+import os
+import socket
+import subprocess
+from concurrent.futures import ThreadPoolExecutor
+
+PORT = int(os.environ["PORT"])
+TOKEN = os.urandom(16).hex()
+BOOKS = [f"book-{n:059}" for n in range(10_000)]
+VILLAGES = [f"village-{n:056}" for n in range(1_000)]
+ROUTE = VILLAGES[:32]
+EVEN_PIECES = ",".join(str(n) for n in range(0, 1_000, 2))
+
+
+def start_server():
+    process = subprocess.Popen(
+        [os.environ["PROGRAM"], "--listen", f"127.0.0.1:{PORT}"],
+        env={**os.environ, "TOKENS": f"reader:{TOKEN}"},
+        stdout=subprocess.PIPE,
+    )
+    process.stdout.readline()
+    return process
+
+
+class Reader:
+    def __init__(self):
+        self.socket = socket.create_connection(("127.0.0.1", PORT), timeout=120)
+        self.lines = self.socket.makefile("r")
+        self.ask(f"HELLO {TOKEN}")
+
+    def send(self, request):
+        self.socket.sendall(f"{request}\n".encode())
+        return self.lines.readline().split()
+
+    def ask(self, request):
+        head = self.send(request)
+        assert head[0] == "OK", (request[:80], head)
+        return [self.lines.readline().rstrip() for _ in range(int(head[1]))]
+
+
+def add_books(stop):
+    reader = Reader()
+    for title in BOOKS[stop :: len(ROUTE)]:
+        reader.ask(f"BOOK {title} 1000000 1000")
+
+
+def add_requests(stop):
+    """The village wants 1,000 books, and has every other piece, which makes the longest lists."""
+    reader = Reader()
+    titles = BOOKS[stop % 10 :: 10]
+    for title in titles:
+        reader.ask(f"WANT {ROUTE[stop]} {title}")
+    for at in range(0, len(titles), 32):
+        holdings = " ".join(f"{title}:{EVEN_PIECES}" for title in titles[at : at + 32])
+        reader.ask(f"RECEIPT {ROUTE[stop]} 0 1 {holdings}")
+
+
+server = start_server()
+try:
+    reader = Reader()
+    for village in VILLAGES:
+        reader.ask(f"VILLAGE {village}")
+    with ThreadPoolExecutor(len(ROUTE)) as pool:
+        list(pool.map(add_books, range(len(ROUTE))))
+        list(pool.map(add_requests, range(len(ROUTE))))
+    for request in ["BOOK one-more 1 1", "VILLAGE one-more", f"WANT {ROUTE[0]} {BOOKS[1]}"]:
+        assert reader.send(request)[:2] == ["ERR", "quota"], request
+
+    # This card has room for the rest of 2,000 books, and just that many are wanted at four stops.
+    stops = " ".join(ROUTE)
+    small = reader.ask(f"LOAD 1 1000000000 {stops}")
+    assert small[0] == "CARD 1000000000 of 1000000000", small[0]
+    assert sum(line.endswith(" finishes") for line in small) == 8_000
+
+    large = reader.ask(f"LOAD 2 {1 << 44} {stops}")
+    assert large[0] == f"CARD 5000000000 of {1 << 44}", large[0]
+    assert sum(line.endswith(" finishes") for line in large) == 32_000
+    status = reader.ask(f"STATUS {ROUTE[0]}")
+
+    server.kill()
+    server.wait()
+    server = start_server()
+    reader = Reader()
+    assert reader.ask("TRIP 1") == small
+    assert reader.ask("TRIP 2") == large
+    assert reader.ask(f"STATUS {ROUTE[0]}") == status
+
+    server.terminate()
+    assert server.wait(30) == 0
+finally:
+    server.kill()
