@@ -1,7 +1,7 @@
 // These tests run the real main on a simulated network, disk and clock.
 import tasks
 import server/scenarios {
-  checkpoint, day, move_clock, power_loss, send_sigterm, set_disk_fault, start, write_bytes,
+  checkpoint, close, day, move_clock, power_loss, send_sigterm, set_disk_fault, start, write_bytes,
 }
 
 with scenarios
@@ -101,6 +101,15 @@ test "a receipt that's refused partway changes nothing" {
   with_a_request(() => {
     expect send("reader", "RECEIPT gloria 0 1 atlas:0 atls:0").starts_with("ERR unknown_book ")
     expect atlas_status("reader") == "confirmed none awaited none missing 0-4"
+  })
+}
+
+test "a receipt that's cut off by a dropped connection isn't recorded" {
+  with_a_request(() => {
+    _ = write_bytes("reader", "RECEIPT gloria 0 1 atlas:0", 1s)
+    close("reader")
+    sign_in("again")
+    expect send("again", "RECEIPT gloria 0 1 atlas:0-4") == "OK 1\nBOOK atlas recorded"
   })
 }
 
