@@ -13,3 +13,18 @@ SPEC.md is a short brief, so these were decided without the owner.
 4. An old receipt that arrives late never undoes newer knowledge.
 5. A school is promised a whole book only if every piece is on its receipt or on the card.
 6. Nothing that the server answered OK is lost in a power cut, and sending it again does no harm.
+
+## Other rules
+- A request stands until it's canceled, even once the book is confirmed. So a book that a later receipt reports as lost is sent again.
+- A list leaves out the books that a stop has confirmed in full.
+- A book can't be cut another way, or removed. A new edition needs a new title. Villages aren't removed either.
+- A piece that's larger than the card is never loaded, and its book stays `unfinished`.
+- A village may confirm a book that it hasn't asked for.
+- A receipt is refused whole if it names an unknown book or piece, a trip that hasn't been loaded, or other pieces than the receipt on record with the same trip and serial.
+- Sending a piece again, even in spare room, starts its wait again.
+- A trip that's dated more than the patience ahead of the clock isn't waited for.
+- MISSED can't be taken back. At worst, it has pieces carried twice.
+- Only the last 100 trips are kept. Nothing is awaited from an earlier one, but its receipts still count.
+- Every token may use every command.
+- The quotas are 10,000 books of up to 1,000 pieces, 1,000 villages with up to 1,000 requests each, and 32 stops on a route. A name has at most 64 bytes, a request 64 KiB, and a book or a card 16 TiB. A longer receipt can be split by book into lines with the same trip and serial.
+- Other readers wait while a route is planned. That takes about 2 seconds at the quotas, where 100 trips took about 600 MB of memory.
