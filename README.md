@@ -80,4 +80,4 @@ This is greedy, so another load could sometimes finish more books.
 - When a request is looked up for planning, its confirmed pieces are exactly those on that village's newest receipt.
 - For one request, the outlook is `finishes` exactly when each piece is confirmed or on the card, and `unfinished` exactly when some other piece isn't even awaited. Its drop is every unconfirmed piece on the card.
 
-The proofs assume that the store's tables work as documented. The rest is only tested: reading requests and writing replies, matching each stop with its own requests, which pieces are awaited, the choice of pieces, sign-in, and that an acknowledged change survives a crash or a power cut. One test plays seasons of lost pieces and late receipts against a model, and test/largest.py runs the built server at its quotas.
+The proofs assume that the store's tables work as documented. The rest is only tested: reading requests and handing them to these functions, writing replies, matching each stop with its own requests, which pieces are awaited, the choice of pieces, sign-in, and that an acknowledged change survives a crash or a power cut. One test plays seasons of lost pieces and late receipts against a model, and test/largest.py runs the built server at its quotas.
