@@ -41,6 +41,20 @@ pub fn Card.add(edit self, title: Name, book: Book, piece: Size) {
 
   claim if not is_added { identical(self, old self) }
 
+  // No other piece comes or goes, and the card stays the same size.
+  claim every other_title: Name, other_piece: Int {
+    if other_title != title or other_piece != piece {
+      @has(other_title, other_piece) == (old self).has(other_title, other_piece)
+    }
+  }
+
+  claim @capacity == old @capacity
+
+  // Each title is measured as the book that it was added with.
+  claim every name, part in @cargo {
+    if name == title { part.book == book } else { (old @cargo).get(name)?.book == part.book }
+  }
+
   size = book.piece_size(piece)
   if size > @room() or @has(title, piece) { return }
   edit part = @cargo.get_or_insert(title, Cargo { book })
