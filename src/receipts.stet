@@ -17,6 +17,16 @@ fn Stamp.is_after(self, other: Stamp) -> Bool {
 // What one receipt says about one book: these are all the pieces of it that the village holds.
 pub data Holding { stamp: Stamp, pieces: BitSet }
 
+pub spec fn Holding.is_newer_than(self, known: Holding?) -> Bool {
+  if known is some(earlier) { @stamp.is_after(earlier.stamp) } else { true }
+}
+
+pub spec fn Holding.contradicts(self, known: Holding?) -> Bool {
+  known is some(earlier)
+    and earlier.stamp == @stamp
+    and not every piece: Int { @pieces.has(piece) == earlier.pieces.has(piece) }
+}
+
 pub type Verdict =
   | recorded     // It's the newest word on this book.
   | stale        // A newer receipt has already come.
@@ -41,11 +51,8 @@ pub fn Receipts.holding(self, village: Name, title: Name) -> Holding? {
 
 pub fn Receipts.record(edit self, village: Name, title: Name, holding: Holding) -> Verdict {
   // A receipt is believed exactly when it's newer than what's known.
-  claim (result is :recorded) == match (old self).known(village, title) {
-    some(earlier) => holding.stamp.is_after(earlier.stamp)
-    none => true
-  }
-
+  claim (result is :recorded) == holding.is_newer_than((old self).known(village, title))
+  claim (result is :conflicting) == holding.contradicts((old self).known(village, title))
   claim if result is :recorded { identical(@known(village, title), some(holding)) }
 
   // **An old receipt never undoes newer knowledge.**
@@ -60,7 +67,8 @@ pub fn Receipts.record(edit self, village: Name, title: Name, holding: Holding) 
 
   if @holding(village, title) is some(earlier) and not holding.stamp.is_after(earlier.stamp) {
     if holding.stamp != earlier.stamp { return :stale }
-    return if holding.pieces.key() == earlier.pieces.key() { :repeated } else { :conflicting }
+    is_same = holding.pieces.has_all(earlier.pieces) and earlier.pieces.has_all(holding.pieces)
+    return if is_same { :repeated } else { :conflicting }
   }
 
   @newest.put((village, title), holding)

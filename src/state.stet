@@ -77,8 +77,37 @@ pub fn State.cancel(edit self, village: Name, title: Name) {
 
 // ## Receipts
 
+// The village, the book, the pieces and the trip all exist, and the receipt on record agrees.
+pub spec fn State.is_valid_receipt(self, village: Name, title: Name, holding: Holding) -> Bool {
+  @villages.row(village) is not none
+    and @books.row(title) is some(book)
+    and every piece: Int {
+      if holding.pieces.has(piece) { piece < book.piece_count() }
+    }
+    and holding.stamp.trip <= @trips.last
+    and not holding.contradicts(@receipts.known(village, title))
+}
+
 // A village may confirm a book that it hasn't asked for, and is then spared it if it asks later.
 pub fn State.take_receipt(edit self, village: Name, title: Name, holding: Holding) -> Verdict {
+  spec is_newer = holding.is_newer_than((old @receipts).known(village, title))
+
+  claim succeeds == (old self).is_valid_receipt(village, title, holding)
+  claim if succeeds { (result is :recorded) == is_newer }
+
+  // A newer receipt replaces its own village's word on its own book, and nothing else changes.
+  claim identical(self, State { ..old self, receipts: @receipts })
+  claim every any_village: Name, any_title: Name {
+    if succeeds and is_newer and any_village == village and any_title == title {
+      identical(@receipts.known(any_village, any_title), some(holding))
+    } else {
+      identical(
+        @receipts.known(any_village, any_title),
+        (old @receipts).known(any_village, any_title),
+      )
+    }
+  }
+
   if not @villages.has(village) { fail Rejection.unknown_village }
   piece_count = @book(title).piece_count()
   if holding.pieces.first_from(piece_count) is not none { fail Rejection.unknown_piece }
