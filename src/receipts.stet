@@ -74,3 +74,17 @@ pub fn Receipts.record(edit self, village: Name, title: Name, holding: Holding) 
   @newest.put((village, title), holding)
   :recorded
 }
+
+// ## For the store's rules
+
+// Whether each receipt that has changed since `before` has given way to a newer one.
+pub fn Receipts.only_moved_forward(self, before: Receipts) -> Bool {
+  @newest.all_changes(before.newest, (_, was, now) => {
+    earlier = was else return true
+    now is some(later) and later.stamp.is_after(earlier.stamp)
+  })
+}
+
+pub fn Receipts.added_none_after(self, before: Receipts, last_trip: Size) -> Bool {
+  @newest.all_new_values(before.newest, holding => holding.stamp.trip, trip => trip <= last_trip)
+}

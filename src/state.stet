@@ -28,7 +28,29 @@ pub State is store.Tables
 pub const database = saved_state.Database<State>.new()
 
 pub State is saved_state.Stored {
-  fn rules(_before: State, _after: State, edit _tx: saved_state.Tx) {}
+  // These are proved for every command, including any that's added later.
+  fn rules(before: State, after: State, edit tx: saved_state.Tx) {
+    State { books, villages, receipts, trips } = after
+
+    moved_forward = receipts.only_moved_forward(before.receipts)
+    kept_receipts = tx.keeps_rule("a receipt gives way only to a newer one", moved_forward)
+    proved require kept_receipts
+
+    none_early = receipts.added_none_after(before.receipts, trips.last)
+    kept_stamps = tx.keeps_rule("no receipt is from a trip that's still to come", none_early)
+    proved require kept_stamps
+
+    books_stay = books.all_old_rows(before.books, _ => false)
+    kept_books = tx.keeps_rule("a book is never cut again or removed", books_stay)
+    proved require kept_books
+
+    villages_stay = villages.all_changes(before.villages, (_, _, now) => now is not none)
+    kept_villages = tx.keeps_rule("a village is never removed", villages_stay)
+    proved require kept_villages
+
+    kept_trips = tx.keeps_rule("a trip is never rewritten", trips.keeps_history(before.trips))
+    proved require kept_trips
+  }
 }
 
 pub fn State.new() -> State { State {} }

@@ -31,9 +31,22 @@ pub fn Trips.add(edit self, take trip: Trip) {
 }
 
 pub fn Trips.mark_missed(edit self, number: Size, village: Name) {
-  edit trip = @recent.get_to_edit(number) else fail Rejection.unknown_trip
+  var trip = @get(number)
   if not trip.plan.route().villages.has(village) { fail Rejection.not_on_route }
   trip.missed.push_unique(village)
+  @recent.put(number, trip)
+}
+
+// For the store's rules. No number is used twice, and a trip keeps its list, its date and its
+// missed stops until it's too old to keep.
+pub fn Trips.keeps_history(self, before: Trips) -> Bool {
+  @last >= before.last and @recent.all_changes(before.recent, (number, was, now) => {
+    earlier = was else return before.last < number <= @last
+    later = now else return number <= @last - trips_kept
+    later.plan == earlier.plan
+      and later.loaded_at == earlier.loaded_at
+      and earlier.missed.all(village => later.missed.has(village))
+  })
 }
 
 // What was sent to a village, for each title, oldest first.

@@ -1,0 +1,168 @@
+// Plays whole seasons against a model, with pieces that get lost and receipts that come late, twice
+// or never. The model reads only the replies' text, and shares no code with the server.
+import random
+import ./helpers { day, Library }
+
+const villages: List<Text> = ["gloria", "plato", "ariguani"]
+
+const catalog: List<(Text, List<Int>)> = [
+  ("atlas", [100, 100, 100, 100, 50]),
+  ("poems", [70, 70]),
+  ("tales", [30, 30, 30, 30, 30, 1]),
+]
+
+type Place = (Text, Text)  // a village and a title
+data Note { place: Place, trip: Int, serial: Int, pieces: Set<Int> }
+data Sent { place: Place, piece: Int, trip: Int, at: Moment }
+
+type World {
+  library: Library = Library {},
+  trip: Int = 0,
+  wanted: Set<Place> = Set(),
+  shelves: Map<Place, Set<Int>> = Map(),  // what the schools really have
+  last_visit: Map<Text, Int> = Map(),
+  written: List<Note> = [],
+  arrived: List<Note> = [],
+  sent: List<Sent> = [],
+}
+
+fn numbers(list: Str) -> Set<Int> {
+  var found = Set<Int>()
+  if list == "none" { return found }
+  for run in list.split(',') {
+    ends = run.split('-').map(end => end.to_int() else panic("not a number"))
+    for n in ends[0]..=ends[ends.size - 1] { expect found.add(n) }
+  }
+
+  found
+}
+
+fn World.newest(self, place: Place) -> Note? {
+  @arrived.filter(note => note.place == place).max_by(note => note.serial)
+}
+
+fn World.is_confirmed(self, place: Place, piece: Int) -> Bool {
+  @newest(place) is some(note) and note.pieces.has(piece)
+}
+
+fn World.is_awaited(self, place: Place, piece: Int) -> Bool {
+  settled = @newest(place)?.trip else 0
+  @sent.any(sent => {
+    is_open = sent.trip > settled and @library.now < sent.at + day * 60
+    is_open and sent.piece == piece and sent.place == place
+  })
+}
+
+fn World.write_receipt(edit self, place: Place) -> Note {
+  trip = @last_visit.get(place.0) else 0
+  note = Note { place, trip, serial: @written.size, pieces: @shelves.get(place) else Set() }
+  @written.push(note)
+  note
+}
+
+fn World.bring_home(edit self, note: Note) {
+  list: Text = if note.pieces.is_empty() { "none" } else { note.pieces.map(n => "{n}").join(",") }
+  @library.tell(["RECEIPT {note.place.0} {note.trip} {note.serial} {note.place.1}:{list}"])
+  @arrived.push(note)
+}
+
+// Returns the words of the one line that begins this way.
+fn words_of(lines: [Text], start: Str) -> List<Text>? {
+  found = lines.filter(line => line.starts_with(start))
+  expect found.size <= 1
+  (try found.first()).words().map(word => "{word}")
+}
+
+// Loads a card, checks the whole list, and returns the pieces that are to be left at the stops.
+fn World.load(edit self, capacity: Int, route: [Text]) -> List<Sent> {
+  @trip += 1
+  lines = @library.ask("LOAD {@trip} {capacity} {route.join(" ")}")
+  var used = 0, left_behind = List<Int>(), outgoing = List<Sent>()
+  for (title, sizes) in catalog {
+    carried = words_of(lines, "CARRY {title} ").map(words => numbers(words[2])) else Set()
+    used += carried.keys().sum(piece => sizes[piece])
+
+    for village in route {
+      place = (village, title)
+      lacking = List.filled_by(sizes.size, n => n).filter(n => not @is_confirmed(place, n))
+      line = words_of(lines, "DROP {village} {title} ")
+      expect (line is not none) == (@wanted.has(place) and not lacking.is_empty())
+      words = line else continue
+      expect numbers(words[3]) == Set.of(lacking.filter(n => carried.has(n)))
+
+      behind = lacking.filter(n => not carried.has(n))
+      expect (words[4] == "finishes") == behind.is_empty()
+      expect (words[4] == "unfinished") == behind.any(n => not @is_awaited(place, n))
+      left_behind += behind.map(n => sizes[n])
+      outgoing += numbers(words[3])
+        .map(piece => Sent { place, piece, trip: @trip, at: @library.now })
+    }
+
+    // Every piece on the card is for somebody.
+    expect carried.all(n => outgoing.any(sent => sent.place.1 == title and sent.piece == n))
+  }
+
+  expect used <= capacity and lines[0] == "CARD {used} of {capacity}"
+  expect left_behind.all(size => size > capacity - used)
+  outgoing
+}
+
+fn World.ride(edit self, capacity: Int, route: [Text], is_unlucky: fn() -> Bool) {
+  outgoing = @load(capacity, route)
+  for village in route {
+    if is_unlucky() {
+      @library.tell(["MISSED {@trip} {village}"])
+      continue
+    }
+
+    @last_visit[village] = @trip
+    for sent in outgoing.filter(each => each.place.0 == village) {
+      @sent.push(sent)
+      if not is_unlucky() { @shelves.get_or_insert(sent.place, Set()).add(sent.piece) }
+    }
+  }
+}
+
+fn World.take_random_step(edit self, edit rng: random.Rng) {
+  place = (villages[rng.below(3)], catalog[rng.below(3)].0)
+  match rng.below(16) {
+    0..=2 => {
+      @library.tell(["WANT {place.0} {place.1}"])
+      @wanted.add(place)
+    }
+    3 => {
+      @library.tell(["CANCEL {place.0} {place.1}"])
+      @wanted.swap_remove(place)
+    }
+    4 => @shelves[place] = Set()
+    5..=6 => @library.now += day * 20
+    7..=9 => _ = @write_receipt(place)
+    10..=12 => if rng.choice(@written) is some(note) { @bring_home(note) }
+    else => {
+      route = villages.filter(village => village == place.0 or rng.below(2) == 0)
+      @ride(1 + rng.below(500), route, () => rng.below(5) == 0)
+    }
+  }
+}
+
+test "every list is right, and once luck turns every school gets its books" (seed: u64) {
+  var world = World {}, rng = random.new(seed)
+  for (title, sizes) in catalog {
+    world.library.tell(["BOOK {title} {sizes.sum()} {sizes[0]}"])
+  }
+
+  for village in villages { world.library.tell(["VILLAGE {village}"]) }
+  for _ in 0..80 { world.take_random_step(edit rng) }
+
+  // Each of these cards has over 100 bytes of the 741, unless it has all that's left.
+  for _ in 0..8 {
+    for place in world.wanted.keys() { world.bring_home(world.write_receipt(place)) }
+    world.ride(200, villages, () => false)
+  }
+
+  for (title, sizes) in catalog {
+    for place in world.wanted.filter(each => each.1 == title) {
+      expect world.shelves.get(place)?.size == sizes.size
+    }
+  }
+}
