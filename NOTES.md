@@ -23,6 +23,7 @@ SPEC.md is a short brief, so these were decided without the owner.
 - A receipt is refused whole if it names an unknown book or piece, a trip that hasn't been loaded, or other pieces than the receipt on record with the same trip and serial.
 - Sending a piece again, even in spare room, starts its wait again.
 - A trip that's dated more than the patience ahead of the clock isn't waited for.
+- A visit at which a book was canceled or complete ends its long wait. A missed visit neither counts toward the wait nor ends it, and a request that's canceled and made again between two visits keeps its wait.
 - MISSED can't be taken back. At worst, it has pieces carried twice.
 - Only the last 100 trips are kept. Nothing is awaited from an earlier one, but its receipts still count.
 - Every token may use every command.

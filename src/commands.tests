@@ -235,6 +235,8 @@ test "nothing is awaited from a trip that missed the village" {
   expect library.ask("MISSED 3 plato") fails :unknown_trip
 }
 
+// ## Long waits
+
 test "a large book gets through, though new small ones could fill every card" {
   var library = library_after(["WANT gloria atlas"]), drops = List<Text>()
   for trip in 1..=4 {
@@ -252,4 +254,62 @@ test "a large book gets through, though new small ones could fill every card" {
     // The short last piece is then the cheapest way to finish a book.
     "DROP gloria atlas 2-4 likely",
   ]
+}
+
+// Plato's poems fill each of these cards, unless Gloria's atlas has waited long enough for half.
+fn Library.visit(edit self, trip: Int) {
+  @tell(["LOAD {trip} 200 gloria plato", "RECEIPT plato {trip} 1 poems:none"])
+}
+
+fn after_visits(count: Int) -> Library {
+  var library = library_after(["WANT gloria atlas", "WANT plato poems"])
+  for trip in 1..=count { library.visit(trip) }
+  library
+}
+
+fn Library.is_atlas_first(edit self) -> Bool {
+  @ask("PLAN 200 gloria plato").any(line => line.starts_with("CARRY atlas "))
+}
+
+test "a wait is long after two visits, and a trip elsewhere neither counts nor ends it" {
+  visits = each(1, 2)
+  var library = after_visits(visits)
+  library.tell(["LOAD {visits + 1} 200 plato", "RECEIPT plato {visits + 1} 1 poems:none"])
+  expect library.is_atlas_first() == (visits == 2)
+}
+
+test "a missed visit doesn't count toward a long wait, and doesn't start it again" {
+  var library = after_visits(2)
+  library.tell(["MISSED {each(1, 2)} gloria"])
+  expect not library.is_atlas_first()
+  library.visit(3)
+  expect library.is_atlas_first()
+}
+
+test "a long wait goes on if the card that would have ended it never came" {
+  var library = after_visits(2)
+  library.tell(["LOAD 3 450 gloria"])
+  expect not library.is_atlas_first()
+  library.tell(["MISSED 3 gloria"])
+  expect library.is_atlas_first()
+}
+
+test "a canceled request gets no room, but keeps its wait if it's made again before a visit" {
+  var library = after_visits(2)
+  library.tell(["CANCEL gloria atlas"])
+  expect not library.is_atlas_first()
+  library.tell(["WANT gloria atlas"])
+  expect library.is_atlas_first()
+}
+
+test "a wait ends at a visit when the village didn't lack the book" {
+  (ending, reopening) = each(
+    ("CANCEL gloria atlas", "WANT gloria atlas"),
+    ("RECEIPT gloria 2 1 atlas:0-4", "RECEIPT gloria 3 2 atlas:none"),
+  )
+  var library = after_visits(2)
+  library.tell([ending])
+  library.visit(3)
+  library.tell([reopening])
+  expect not library.is_atlas_first()
 }

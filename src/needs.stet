@@ -5,14 +5,14 @@ import ./card { Card }
 import ./names { Name }
 import ./receipts { Holding }
 
-// The pieces of one book that a trip set out to leave at one village.
-pub data Delivery { trip: Int, loaded_at: Moment, drop: Drop }
+// What a trip set out to leave at one village, for each book that the village lacked.
+pub data Visit { trip: Int, loaded_at: Moment, drops: Map<Name, Drop> }
 
 // `patience` is how long a delivery may go without a receipt.
 pub data Timing { now: Moment, patience: Duration }
 
 // A date far ahead came from a wrong clock, and mustn't keep a village waiting until then.
-fn Delivery.is_overdue(self, timing: Timing) -> Bool {
+fn Visit.is_overdue(self, timing: Timing) -> Bool {
   timing.now - @loaded_at >= timing.patience or @loaded_at - timing.now >= timing.patience
 }
 
@@ -29,19 +29,24 @@ pub fn Need.new(
   title: Name,
   book: Book,
   newest: Holding?,
-  deliveries: [Delivery],
+  visits: [Visit],
   timing: Timing,
 ) -> Need {
   var need = Need { title, book, confirmed: newest?.pieces else BitSet() }
-  for delivery in deliveries {
-    need.trips_waited = if delivery.drop.outlook is :unfinished { need.trips_waited + 1 } else { 0 }
+  for visit in visits {
+    drop = visit.drops.get(title) else {
+      need.trips_waited = 0  // The book was complete then, or wasn't wanted.
+      continue
+    }
+
+    need.trips_waited = if drop.outlook is :unfinished { need.trips_waited + 1 } else { 0 }
 
     // A receipt from that trip or a later one has settled it: what isn't listed was lost.
-    if newest is some(holding) and holding.stamp.trip >= delivery.trip { continue }
-    if delivery.is_overdue(timing) {
-      need.overdue.add_all(delivery.drop.pieces)
+    if newest is some(holding) and holding.stamp.trip >= visit.trip { continue }
+    if visit.is_overdue(timing) {
+      need.overdue.add_all(drop.pieces)
     } else {
-      need.awaited.add_all(delivery.drop.pieces)
+      need.awaited.add_all(drop.pieces)
     }
   }
 

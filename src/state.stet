@@ -3,7 +3,7 @@ import server/saved_state
 import server/store
 import ./books { Book }
 import ./names { Name }
-import ./needs { Delivery, Need, Timing }
+import ./needs { Need, Timing, Visit }
 import ./plans { Plan, Route }
 import ./receipts { Holding, Receipts, Verdict }
 import ./rejection { Rejection }
@@ -145,11 +145,11 @@ pub fn State.take_receipt(edit self, village: Name, title: Name, holding: Holdin
 // ## Plans
 
 pub fn State.needs_of(self, village: Name, timing: Timing) -> List<Need> {
-  deliveries = @trips.deliveries_to(village)
-  @wants(village).map(title => @need(village, title, deliveries.get(title) else [], timing))
+  visits = @trips.visits_to(village)
+  @wants(village).map(title => @need(village, title, visits, timing))
 }
 
-fn State.need(self, village: Name, title: Name, deliveries: [Delivery], timing: Timing) -> Need {
+fn State.need(self, village: Name, title: Name, visits: [Visit], timing: Timing) -> Need {
   // A plan takes a piece as delivered exactly when that village's newest receipt lists it.
   claim if succeeds {
     every piece: Int {
@@ -158,7 +158,7 @@ fn State.need(self, village: Name, title: Name, deliveries: [Delivery], timing: 
     }
   }
 
-  Need(title, @book(title), @receipts.holding(village, title), deliveries, timing)
+  Need(title, @book(title), @receipts.holding(village, title), visits, timing)
 }
 
 pub fn State.plan(self, route: Route, timing: Timing) -> Plan {

@@ -1,7 +1,7 @@
 // The recent trips, each with the plan that its card was loaded by.
 import server/store
 import ./names { Name }
-import ./needs { Delivery }
+import ./needs { Visit }
 import ./plans { Plan }
 import ./rejection { Rejection }
 
@@ -49,18 +49,15 @@ pub fn Trips.keeps_history(self, before: Trips) -> Bool {
   })
 }
 
-// What was sent to a village, for each title, oldest first.
-pub fn Trips.deliveries_to(self, village: Name) -> Map<Name, List<Delivery>> {
-  var deliveries = Map<Name, List<Delivery>>()
+// The trips that stopped at a village, oldest first.
+pub fn Trips.visits_to(self, village: Name) -> List<Visit> {
+  var visits = List<Visit>()
   for row in @recent.all() {
     trip = row.value()
     if trip.missed.has(village) { continue }
     stop = trip.plan.stops.first_where(each => each.village == village) else continue
-    for title, drop in stop.drops {
-      delivery = Delivery { trip: row.key(), loaded_at: trip.loaded_at, drop }
-      deliveries.get_or_insert(title, []).push(delivery)
-    }
+    visits.push(Visit { trip: row.key(), loaded_at: trip.loaded_at, drops: stop.drops })
   }
 
-  deliveries
+  visits
 }
