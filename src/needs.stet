@@ -25,6 +25,19 @@ pub data Need {
   trips_waited: Size = 0,      // how many visits in a row have left the book unfinished
 }
 
+// Whether a trip is still waited for: there's no receipt from it or a later one, and its date is
+// nearer to now than the patience.
+pub spec fn is_open(trip: Int, loaded_at: Moment, newest: Holding?, timing: Timing) -> Bool {
+  is_settled = newest is some(holding) and trip <= holding.stamp.trip
+  not is_settled
+    and timing.now - loaded_at < timing.patience
+    and loaded_at - timing.now < timing.patience
+}
+
+pub spec fn Visit.brought(self, title: Name, piece: Int) -> Bool {
+  @drops.get(title) is some(drop) and drop.pieces.has(piece)
+}
+
 pub fn Need.new(
   title: Name,
   book: Book,
@@ -32,8 +45,26 @@ pub fn Need.new(
   visits: [Visit],
   timing: Timing,
 ) -> Need {
+  claim result.title == title and result.book == book
+  claim every piece: Int {
+    result.confirmed.has(piece) == (newest is some(holding) and holding.pieces.has(piece))
+  }
+
+  claim every piece: Int {
+    result.awaited.has(piece)
+      == (not result.confirmed.has(piece) and any visit in visits {
+        visit.brought(title, piece) and is_open(visit.trip, visit.loaded_at, newest, timing)
+      })
+  }
+
   var need = Need { title, book, confirmed: newest?.pieces else BitSet() }
-  for visit in visits {
+  for at, visit in visits {
+    invariant every piece: Int {
+      need.awaited.has(piece) == any earlier in visits[..at] {
+        earlier.brought(title, piece) and is_open(earlier.trip, earlier.loaded_at, newest, timing)
+      }
+    }
+
     drop = visit.drops.get(title) else {
       need.trips_waited = 0  // The book was complete then, or wasn't wanted.
       continue

@@ -144,18 +144,51 @@ pub fn State.take_receipt(edit self, village: Name, title: Name, holding: Holdin
 
 // ## Plans
 
+// **A piece counts as delivered** exactly when that village's newest receipt lists it.
+pub spec fn State.is_confirmed(self, village: Name, title: Name, piece: Int) -> Bool {
+  @receipts.known(village, title) is some(holding) and holding.pieces.has(piece)
+}
+
+// **A piece is awaited** exactly when it isn't confirmed, and a trip that's still open had it for
+// that village and didn't miss the village.
+pub spec fn State.is_awaited(self, village: Name, title: Name, piece: Int, timing: Timing) -> Bool {
+  not @is_confirmed(village, title, piece) and any number: Int {
+    @trips.recent.row(number) is some(trip)
+      and trip.drops_at(village) is some(drops)
+      and drops.get(title) is some(drop)
+      and drop.pieces.has(piece)
+      and needs.is_open(number, trip.loaded_at, @receipts.known(village, title), timing)
+  }
+}
+
+// Whether a need says just what the saved data does about that village and book.
+spec fn State.agrees_with(self, need: Need, village: Name, timing: Timing) -> Bool {
+  @books.row(need.title) == need.book and every piece: Int {
+    need.confirmed.has(piece) == @is_confirmed(village, need.title, piece)
+      and need.awaited.has(piece) == @is_awaited(village, need.title, piece, timing)
+  }
+}
+
+// Whether there's one such need for each of the village's requests, in order.
+spec fn State.are_needs_of(self, wanted: [Need], village: Name, timing: Timing) -> Bool {
+  wants = @villages.row(village)?.wants else return false
+  wanted.size == wants.size and every at, need in wanted {
+    need.title == wants[at] and @agrees_with(need, village, timing)
+  }
+}
+
 pub fn State.needs_of(self, village: Name, timing: Timing) -> List<Need> {
+  claim if succeeds { @are_needs_of(result, village, timing) }
+
   visits = @trips.visits_to(village)
   @wants(village).map(title => @need(village, title, visits, timing))
 }
 
 fn State.need(self, village: Name, title: Name, visits: [Visit], timing: Timing) -> Need {
-  // A plan takes a piece as delivered exactly when that village's newest receipt lists it.
+  proved require @trips.are_visits_to(visits, village)
+
   claim if succeeds {
-    every piece: Int {
-      result.confirmed.has(piece)
-        == (@receipts.known(village, title) is some(holding) and holding.pieces.has(piece))
-    }
+    result.title == title and @agrees_with(result, village, timing)
   }
 
   Need(title, @book(title), @receipts.holding(village, title), visits, timing)

@@ -1,7 +1,7 @@
 // The recent trips, each with the plan that its card was loaded by.
 import server/store
 import ./names { Name }
-import ./needs { Visit }
+import ./needs { Drop, Visit }
 import ./plans { Plan }
 import ./rejection { Rejection }
 
@@ -9,6 +9,12 @@ const trips_kept = 100
 
 // `missed` has the villages on the route that the card never reached.
 pub data Trip { loaded_at: Moment, plan: Plan, missed: List<Name> = [] }
+
+// What the trip's list says to leave at a village, or none if the card didn't go there.
+pub spec fn Trip.drops_at(self, village: Name) -> Map<Name, Drop>? {
+  if @missed.has(village) { return none }
+  @plan.stops.first_where(stop => stop.village == village)?.drops
+}
 
 // Trips are numbered from 1.
 pub type Trips {
@@ -49,8 +55,25 @@ pub fn Trips.keeps_history(self, before: Trips) -> Bool {
   })
 }
 
-// The trips that stopped at a village, oldest first.
+// Whether these are the trips that stopped at the village, with none left out.
+pub spec fn Trips.are_visits_to(self, visits: [Visit], village: Name) -> Bool {
+  are_real = every visit in visits {
+    @recent.row(visit.trip) is some(trip)
+      and trip.loaded_at == visit.loaded_at
+      and identical(trip.drops_at(village), some(visit.drops))
+  }
+
+  are_real and every number: Int {
+    if @recent.row(number) is some(trip) and trip.drops_at(village) is not none {
+      any visit in visits { visit.trip == number }
+    }
+  }
+}
+
+// The oldest comes first.
 pub fn Trips.visits_to(self, village: Name) -> List<Visit> {
+  claim @are_visits_to(result, village)
+
   var visits = List<Visit>()
   for row in @recent.all() {
     trip = row.value()
