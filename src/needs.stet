@@ -86,6 +86,14 @@ pub fn Need.new(
   need
 }
 
+pub spec fn Need.lacks(self, piece: Int) -> Bool {
+  0 <= piece < @book.piece_count() and not @confirmed.has(piece)
+}
+
+pub spec fn Need.lacks_any(self) -> Bool {
+  any piece in 0..@book.piece_count() { not @confirmed.has(piece) }
+}
+
 pub fn Need.unconfirmed(self) -> BitSet { @confirmed.complement(@book.piece_count()) }
 
 // The pieces that the village still has to be sent, including the overdue ones.

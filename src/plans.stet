@@ -1,6 +1,6 @@
 // A plan for one route: what goes on the card, and what each stop gets from it.
 import ./books { ByteCount }
-import ./card { Cargo }
+import ./card { Card, Cargo }
 import ./names { Name }
 import ./needs { Drop, Need }
 import ./planner
@@ -15,6 +15,64 @@ pub data Stop { village: Name, drops: Map<Name, Drop> }
 pub data Plan { capacity: ByteCount, used: Size, cargo: Map<Name, Cargo>, stops: List<Stop> }
   where used <= capacity
 
+pub spec fn carries(cargo: Map<Name, Cargo>, title: Name, piece: Int) -> Bool {
+  cargo.get(title) is some(part) and part.pieces.has(piece)
+}
+
+// Whether a drop has the cargo's unconfirmed pieces, and the outlook that follows from them.
+pub spec fn is_drop_for(drop: Drop, need: Need, cargo: Map<Name, Cargo>) -> Bool {
+  count = need.book.piece_count()
+  has_pieces = every piece: Int {
+    drop.pieces.has(piece) == (need.lacks(piece) and carries(cargo, need.title, piece))
+  }
+
+  is_sure = every piece in 0..count {
+    need.confirmed.has(piece) or carries(cargo, need.title, piece)
+  }
+
+  is_likely = every piece in 0..count {
+    need.confirmed.has(piece) or carries(cargo, need.title, piece) or need.awaited.has(piece)
+  }
+
+  has_pieces
+    and (drop.outlook is :finishes) == is_sure
+    and (drop.outlook is not :unfinished) == is_likely
+}
+
+// Whether there's such a drop for each need that lacks a piece, and no other drop.
+pub spec fn are_drops_for(drops: Map<Name, Drop>, wanted: [Need], cargo: Map<Name, Cargo>) -> Bool {
+  has_all = every need in wanted {
+    if need.lacks_any() { drops.has(need.title) }
+  }
+
+  has_all and every title, drop in drops {
+    any need in wanted {
+      need.title == title and need.lacks_any() and is_drop_for(drop, need, cargo)
+    }
+  }
+}
+
+fn drops_for(wanted: [Need], load: Card) -> Map<Name, Drop> {
+  claim are_drops_for(result, wanted, load.cargo)
+
+  var drops = Map<Name, Drop>()
+  for need in wanted {
+    invariant every title, drop in drops {
+      any each in wanted {
+        each.title == title and each.lacks_any() and is_drop_for(drop, each, load.cargo)
+      }
+    }
+
+    if need.unconfirmed().is_empty() { continue }
+    drop = need.drop_from(load)
+    prove need.lacks_any()
+    prove is_drop_for(drop, need, load.cargo)
+    drops[need.title] = drop
+  }
+
+  drops
+}
+
 // `wanted` has a list of needs for each village on the route.
 pub fn make(route: Route, wanted: [List<Need>]) -> Plan {
   require wanted.size == route.villages.size
@@ -22,12 +80,16 @@ pub fn make(route: Route, wanted: [List<Need>]) -> Plan {
   claim result.used <= route.capacity
   claim result.used == result.cargo.values().sum(part => part.book.bytes_in(part.pieces))
 
+  // Each stop gets the drops for its own needs, out of this plan's cargo.
+  claim result.stops.size == route.villages.size
+  claim every at, stop in result.stops {
+    stop.village == route.villages[at] and are_drops_for(stop.drops, wanted[at], result.cargo)
+  }
+
   load = planner.fill_card(route.capacity, wanted.flat_map(list => list))
   var stops = List<Stop>()
   for index, village in route.villages {
-    open = wanted[index].filter(need => not need.unconfirmed().is_empty())
-    drops = Map.of(open, need => (need.title, need.drop_from(load)))
-    stops.push(Stop { village, drops })
+    stops.push(Stop { village, drops: drops_for(wanted[index], load) })
   }
 
   Plan { capacity: route.capacity, used: load.used, cargo: load.cargo, stops }

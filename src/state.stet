@@ -2,9 +2,10 @@
 import server/saved_state
 import server/store
 import ./books { Book }
+import ./card { Cargo }
 import ./names { Name }
-import ./needs { Need, Timing, Visit }
-import ./plans { Plan, Route }
+import ./needs { Drop, Need, Timing, Visit }
+import ./plans { carries, Plan, Route, Stop }
 import ./receipts { Holding, Receipts, Verdict }
 import ./rejection { Rejection }
 import ./trips { Trip, Trips }
@@ -194,7 +195,61 @@ fn State.need(self, village: Name, title: Name, visits: [Visit], timing: Timing)
   Need(title, @book(title), @receipts.holding(village, title), visits, timing)
 }
 
+// Whether the village has asked for the book, and hasn't confirmed all of it.
+spec fn State.lacks(self, village: Name, title: Name) -> Bool {
+  @villages.row(village) is some(row)
+    and row.wants.has(title)
+    and @books.row(title) is some(book)
+    and any piece in 0..book.piece_count() { not @is_confirmed(village, title, piece) }
+}
+
+// **A book is promised** exactly when each piece is on that village's receipt or in the cargo.
+spec fn State.is_true_drop(
+  self,
+  drop: Drop,
+  village: Name,
+  title: Name,
+  cargo: Map<Name, Cargo>,
+  timing: Timing,
+) -> Bool {
+  book = @books.row(title) else return false
+  count = book.piece_count()
+  has_pieces = every piece: Int {
+    drop.pieces.has(piece)
+      == (0 <= piece < count
+        and carries(cargo, title, piece)
+        and not @is_confirmed(village, title, piece))
+  }
+
+  is_sure = every piece in 0..count {
+    @is_confirmed(village, title, piece) or carries(cargo, title, piece)
+  }
+
+  is_likely = every piece in 0..count {
+    @is_confirmed(village, title, piece)
+      or carries(cargo, title, piece)
+      or @is_awaited(village, title, piece, timing)
+  }
+
+  has_pieces
+    and (drop.outlook is :finishes) == is_sure
+    and (drop.outlook is not :unfinished) == is_likely
+}
+
+// Whether a stop has a true drop for each book that its village lacks, and for no other.
+spec fn State.is_true_stop(self, stop: Stop, cargo: Map<Name, Cargo>, timing: Timing) -> Bool {
+  has_books = every title: Name { stop.drops.has(title) == @lacks(stop.village, title) }
+  has_books
+    and every title, drop in stop.drops { @is_true_drop(drop, stop.village, title, cargo, timing) }
+}
+
 pub fn State.plan(self, route: Route, timing: Timing) -> Plan {
+  claim if succeeds {
+    result.stops.size == route.villages.size and every at, stop in result.stops {
+      stop.village == route.villages[at] and @is_true_stop(stop, result.cargo, timing)
+    }
+  }
+
   plans.make(route, route.villages.map(village => @needs_of(village, timing)))
 }
 
