@@ -79,6 +79,11 @@ pub fn make(route: Route, wanted: [List<Need>]) -> Plan {
 
   claim result.used <= route.capacity
   claim result.used == result.cargo.values().sum(part => part.book.bytes_in(part.pieces))
+  claim result.capacity == route.capacity
+  claim every title, part in result.cargo {
+    part.bytes == part.book.bytes_in(part.pieces)
+      and any list in wanted { planner.is_asked_for(title, part.book, list) }
+  }
 
   // Each stop gets the drops for its own needs, out of this plan's cargo.
   claim result.stops.size == route.villages.size

@@ -178,7 +178,12 @@ spec fn State.are_needs_of(self, wanted: [Need], village: Name, timing: Timing) 
   }
 }
 
+spec fn State.can_plan_for(self, village: Name) -> Bool {
+  @villages.row(village) is some(row) and every title in row.wants { @books.row(title) is not none }
+}
+
 pub fn State.needs_of(self, village: Name, timing: Timing) -> List<Need> {
+  claim succeeds == @can_plan_for(village)
   claim if succeeds { @are_needs_of(result, village, timing) }
 
   visits = @trips.visits_to(village)
@@ -243,12 +248,29 @@ spec fn State.is_true_stop(self, stop: Stop, cargo: Map<Name, Cargo>, timing: Ti
     and every title, drop in stop.drops { @is_true_drop(drop, stop.village, title, cargo, timing) }
 }
 
-pub fn State.plan(self, route: Route, timing: Timing) -> Plan {
-  claim if succeeds {
-    result.stops.size == route.villages.size and every at, stop in result.stops {
-      stop.village == route.villages[at] and @is_true_stop(stop, result.cargo, timing)
-    }
+// **The load never exceeds the card, and a piece takes space once,** at its size in the catalog.
+spec fn State.fits(self, plan: Plan, capacity: Int) -> Bool {
+  is_measured = every title, part in plan.cargo {
+    @books.row(title) is some(book) and part.bytes == book.bytes_in(part.pieces)
   }
+
+  is_measured
+    and plan.used == plan.cargo.values().sum(part => part.bytes)
+    and plan.used <= capacity
+    and plan.capacity == capacity
+}
+
+spec fn State.is_true_plan(self, plan: Plan, route: Route, timing: Timing) -> Bool {
+  @fits(plan, route.capacity)
+    and plan.stops.size == route.villages.size
+    and every at, stop in plan.stops {
+      stop.village == route.villages[at] and @is_true_stop(stop, plan.cargo, timing)
+    }
+}
+
+pub fn State.plan(self, route: Route, timing: Timing) -> Plan {
+  claim if succeeds { @is_true_plan(result, route, timing) }
+  claim succeeds == every village in route.villages { @can_plan_for(village) }
 
   plans.make(route, route.villages.map(village => @needs_of(village, timing)))
 }
@@ -256,6 +278,25 @@ pub fn State.plan(self, route: Route, timing: Timing) -> Plan {
 // Plans a trip and records it. A reader that lost the reply can ask again, and gets the same plan.
 pub fn State.load(edit self, number: Size, route: Route, timing: Timing) -> Plan {
   claim if succeeds { result.used <= route.capacity }
+
+  // The next trip is accepted, and is saved with the plan that's returned.
+  claim if number == old @trips.last + 1 {
+    succeeds == every village in route.villages { (old self).can_plan_for(village) }
+  }
+
+  claim if succeeds and number > old @trips.last {
+    (old self).is_true_plan(result, route, timing)
+      and @trips.last == number
+      and @trips.recent.row(number) is some(trip)
+      and trip.loaded_at == timing.now
+      and trip.missed.is_empty()
+  }
+
+  claim if succeeds {
+    @trips.recent.row(number) is some(trip) and identical(trip.plan, result)
+  }
+
+  claim if number <= old @trips.last { identical(self, old self) }
 
   if number <= @trips.last {
     plan = @trips.get(number).plan
