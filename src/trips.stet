@@ -37,6 +37,18 @@ pub fn Trips.add(edit self, take trip: Trip) {
 }
 
 pub fn Trips.mark_missed(edit self, number: Size, village: Name) {
+  claim succeeds
+    == ((old @recent).row(number) is some(trip)
+      and any stop in trip.plan.stops { stop.village == village })
+
+  // Just that stop of that trip no longer counts.
+  claim @recent.differs_only_at(old @recent, number)
+  claim if succeeds and (old @recent).row(number) is some(before) {
+    @recent.row(number) is some(after) and every name: Name {
+      after.missed.has(name) == (name == village or before.missed.has(name))
+    }
+  }
+
   var trip = @get(number)
   if not trip.plan.route().villages.has(village) { fail Rejection.not_on_route }
   trip.missed.push_unique(village)
