@@ -8,8 +8,13 @@ import tasks
 import server/config
 import server/listener
 import server/saved_state
+import ./commands
+import ./receipts
 import ./state { database }
 import ./talk
+
+// The claims on `commands.run` cover every receipt that the server records.
+claim never uses receipts.Receipts.record except [commands.run]
 
 type Days = Int where 1 <= it
 

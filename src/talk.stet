@@ -5,6 +5,7 @@ import server/auth_throttle
 import server/config
 import server/listener
 import server/rules
+import server/saved_state
 import ./commands
 import ./needs { Timing }
 import ./protocol
@@ -27,6 +28,9 @@ pub fn handle_connection(
   tokens: config.Tokens,
   patience: Duration,
 ) {
+  // No request is answered until this connection has given a valid token.
+  claim before respond(_, _) { auth_throttle.verify_token_text returned :valid(_) }
+
   connection.mark_idle()
   greeting = connection.read_line(max_greeting_size).utf8_lossy()
   ["HELLO", token] = greeting.words().list()[..]
@@ -68,6 +72,11 @@ fn serve_reader(edit connection: listener.Connection, patience: Duration) {
 }
 
 fn respond(request: [u8], patience: Duration) -> List<Text> {
+  // A command is answered OK only if the store has saved it.
+  claim if succeeds and protocol.parse(request) returns :command(_) {
+    saved_state.Database.change returned _
+  }
+
   match protocol.parse(request) {
     :query(query) => commands.answer(database.state(), query, Timing { now: Clock.now(), patience })
     :command(command) => database.change(rules.no_caller(), (state, tx) => {
