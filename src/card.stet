@@ -27,13 +27,20 @@ pub fn Card.has(self, title: Name, piece: Int) -> Bool {
 
 pub fn Card.pieces_of(self, title: Name) -> BitSet { @cargo.get(title)?.pieces else BitSet() }
 
+pub spec fn Card.has_all(self, other: Card) -> Bool {
+  every title: Name, piece: Int { @has(title, piece) or not other.has(title, piece) }
+}
+
+pub spec fn Card.can_add(self, title: Name, book: Book, piece: Int) -> Bool {
+  not @has(title, piece) and @used + book.bytes_in_piece(piece) <= @capacity
+}
+
 // Puts a piece on the card, if there's room for it.
 pub fn Card.add(edit self, title: Name, book: Book, piece: Size) {
   require piece < book.piece_count()
   require if @cargo.get(title) is some(part) { part.book == book }
 
-  spec is_added =
-    not (old self).has(title, piece) and old @used + book.bytes_in_piece(piece) <= old @capacity
+  spec is_added = (old self).can_add(title, book, piece)
 
   claim if is_added {
     @has(title, piece) and @used == old @used + book.bytes_in_piece(piece)

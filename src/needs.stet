@@ -90,6 +90,8 @@ pub spec fn Need.lacks(self, piece: Int) -> Bool {
   0 <= piece < @book.piece_count() and not @confirmed.has(piece)
 }
 
+pub spec fn Need.misses(self, piece: Int) -> Bool { @lacks(piece) and not @awaited.has(piece) }
+
 pub spec fn Need.lacks_any(self) -> Bool {
   any piece in 0..@book.piece_count() { not @confirmed.has(piece) }
 }

@@ -7,58 +7,102 @@ import ./needs { Need }
 
 const long_wait = 2  // in visits to the village
 
-pub spec fn is_asked_for(title: Name, book: Book, wanted: [Need]) -> Bool {
-  any need in wanted { need.title == title and need.book == book }
-}
-
-spec fn has_only(wanted: [Need], load: Card) -> Bool {
-  every title, part in load.cargo { is_asked_for(title, part.book, wanted) }
-}
-
 pub fn fill_card(capacity: ByteCount, wanted: [Need]) -> Card {
-  claim result.used <= capacity
+  proved require agree_on_books(wanted)
+
+  claim result.used <= capacity and result.capacity == capacity
 
   // No piece is measured as if it were another book's.
-  claim has_only(wanted, result)
+  claim has_only_wanted_books(wanted, result)
 
-  var load = Card(capacity)
-  serve_longest_waits(edit load, wanted)
-  prove has_only(wanted, load)
+  // No room is wasted. Someone lacks each piece that goes, and none that's left behind would fit.
+  claim every title: Name, piece: Int {
+    if result.has(title, piece) {
+      any need in wanted { need.title == title and need.lacks(piece) }
+    }
+  }
 
-  missing = demands_for(wanted, need => need.missing())
-  finish_books(edit load, missing)
-  prove has_only(wanted, load)
+  claim every need in wanted {
+    every piece: Int {
+      if need.lacks(piece) { not result.can_add(need.title, need.book, piece) }
+    }
+  }
 
-  // Overdue pieces come second, or a silent village would get the start of a long book forever.
-  add_most_wanted(edit load, demands_for(wanted, need => need.surely_missing()))
-  prove has_only(wanted, load)
-  add_most_wanted(edit load, missing)
-  prove has_only(wanted, load)
+  // **An awaited piece never takes the room of a missing one,** as those are all chosen first.
+  claim result.has_all(load_missing(capacity, wanted))
+
+  var load = load_missing(capacity, wanted)
 
   // Spare room costs nothing, so it carries awaited pieces again, in case they were lost.
   unconfirmed = demands_for(wanted, need => need.unconfirmed())
   finish_books(edit load, unconfirmed)
-  prove has_only(wanted, load)
+  prove has_only_wanted_books(wanted, load)
   add_most_wanted(edit load, unconfirmed)
+  load
+}
+
+// Fills the card as if every awaited piece had arrived.
+fn load_missing(capacity: ByteCount, wanted: [Need]) -> Card {
+  proved require agree_on_books(wanted)
+
+  claim result.capacity == capacity and has_only_wanted_books(wanted, result)
+
+  // It has only missing pieces, and has no room for any other missing piece.
+  claim has_only_missing(wanted, result)
+  claim every need in wanted {
+    every piece: Int {
+      if need.misses(piece) { not result.can_add(need.title, need.book, piece) }
+    }
+  }
+
+  var load = Card(capacity)
+  serve_longest_waits(edit load, wanted)
+  prove has_only_wanted_books(wanted, load)
+  prove has_only_missing(wanted, load)
+
+  missing = demands_for(wanted, need => need.missing())
+  finish_books(edit load, missing)
+  prove has_only_wanted_books(wanted, load)
+  prove has_only_missing(wanted, load)
+
+  // Overdue pieces come second, or a silent village would get the start of a long book forever.
+  add_most_wanted(edit load, demands_for(wanted, need => need.surely_missing()))
+  prove has_only_wanted_books(wanted, load)
+  prove has_only_missing(wanted, load)
+  add_most_wanted(edit load, missing)
   load
 }
 
 // A book, with a gap for each village that wants it. A gap is the pieces that one village lacks.
 data Demand { title: Name, book: Book, gaps: List<BitSet> = [] }
 
-// Whether each book that's new on the card is one of the demands'.
-spec fn adds_only(demands: [Demand], before: Card, after: Card) -> Bool {
-  every title, part in after.cargo {
-    before.cargo.get(title)?.book == part.book
-      or any demand in demands { demand.title == title and demand.book == part.book }
-  }
-}
-
 fn demands_for(wanted: [Need], gap_of: fn(Need) -> BitSet) -> List<Demand> {
   claim every demand in result { is_asked_for(demand.title, demand.book, wanted) }
+  claim every need in wanted {
+    any demand in result { demand.title == need.title }
+  }
+
+  claim every demand in result {
+    every piece: Int {
+      demand.wants(piece)
+        == any need in wanted { need.title == demand.title and gap_of(need).has(piece) }
+    }
+  }
 
   var demands = Map<Name, Demand>()
-  for need in wanted {
+  for at, need in wanted {
+    invariant every done in wanted[..at] { demands.has(done.title) }
+    invariant every title, each in demands {
+      each.title == title and is_asked_for(title, each.book, wanted)
+    }
+
+    invariant every title, each in demands {
+      every piece: Int {
+        each.wants(piece)
+          == any done in wanted[..at] { done.title == title and gap_of(done).has(piece) }
+      }
+    }
+
     edit demand = demands.get_or_insert(need.title, Demand { title: need.title, book: need.book })
     demand.gaps.push(gap_of(need))
   }
@@ -71,11 +115,20 @@ fn demands_for(wanted: [Need], gap_of: fn(Need) -> BitSet) -> List<Demand> {
 // Small books would always beat a large one, so the longest waits get the first half of the card.
 // The last piece may go past the middle, or one that's larger than half would never get its turn.
 fn serve_longest_waits(edit load: Card, wanted: [Need]) {
-  claim if has_only(wanted, old load) { has_only(wanted, load) }
+  proved require load.cargo.is_empty()
+
+  claim has_only_wanted_books(wanted, load)
+  claim has_only_missing(wanted, load)
 
   waiting = wanted.filter(need => need.trips_waited >= long_wait)
   for need in waiting.sorted_by(each => -each.trips_waited) {
+    invariant has_only_missing(wanted, load)
+
+    prove any each in wanted { identical(each, need) }
     for piece in need.surely_missing().iter() {
+      invariant has_only_missing(wanted, load)
+
+      prove need.misses(piece)
       if load.used >= load.room() { return }
       load.add(need.title, need.book, piece)
     }
@@ -104,10 +157,7 @@ fn finish_books(edit load: Card, demands: [Demand]) {
 
   while offers.pop(Offer.beats) is some(offer) {
     demand = demands[offer.demand]
-    if offer.bytes <= load.room() {
-      for piece in demand.gaps[offer.gap].iter() { load.add(demand.title, demand.book, piece) }
-    }
-
+    if offer.bytes <= load.room() { add_pieces(edit load, demand, demand.gaps[offer.gap]) }
     if best_offer(load, demands, offer.demand) is some(next) { offers.push(next, Offer.beats) }
   }
 }
@@ -139,31 +189,187 @@ data Batch { demand: Size, villages: Int, pieces: BitSet }
 // Adds every piece that still fits, starting with those that the most villages want.
 fn add_most_wanted(edit load: Card, demands: [Demand]) {
   claim adds_only(demands, old load, load)
-
-  var batches = List<Batch>()
-  for index, demand in demands {
-    for villages, pieces in demand.pieces_by_popularity() {
-      batches.push(Batch { demand: index, villages, pieces })
+  claim every demand in demands {
+    every piece: Int {
+      if demand.wants(piece) { not load.can_add(demand.title, demand.book, piece) }
     }
   }
 
-  batches.sort_by(batch => -batch.villages)
-  for batch in batches {
-    demand = demands[batch.demand]
-    for piece in batch.pieces.iter() { load.add(demand.title, demand.book, piece) }
+  batches = most_wanted_first(demands)
+  for at, batch in batches {
+    invariant adds_only(demands, old load, load)
+    invariant every done in batches[..at] { is_full_for(load, demands[done.demand], done.pieces) }
+
+    add_pieces(edit load, demands[batch.demand], batch.pieces)
   }
+}
+
+// Adds each of the pieces that fits.
+fn add_pieces(edit load: Card, demand: Demand, pieces: BitSet) {
+  claim load.capacity == old load.capacity and load.used >= old load.used
+  claim load.has_all(old load)
+  claim every title, part in load.cargo {
+    (old load.cargo).get(title)?.book == part.book
+      or (title == demand.title and part.book == demand.book)
+  }
+
+  claim every title: Name, piece: Int {
+    if load.has(title, piece) {
+      (old load).has(title, piece) or (title == demand.title and pieces.has(piece))
+    }
+  }
+
+  claim is_full_for(load, demand, pieces)
+
+  for piece in pieces.iter() {
+    invariant every n: Int {
+      if _rest.has(n) { pieces.has(n) }
+    }
+
+    invariant every n: Int {
+      if pieces.has(n) and not _rest.has(n) { not load.can_add(demand.title, demand.book, n) }
+    }
+
+    load.add(demand.title, demand.book, piece)
+  }
+}
+
+fn most_wanted_first(demands: [Demand]) -> List<Batch> {
+  claim every batch in result { batch.is_part_of(demands) }
+  claim every index, demand in demands { covers(result, index, demand) }
+
+  var batches = List<Batch>()
+  for index, demand in demands {
+    invariant every batch in batches { batch.is_part_of(demands) }
+    invariant every done in 0..index { covers(batches, done, demands[done]) }
+
+    more = demand.pieces_by_popularity()
+      .map((villages, pieces) => Batch { demand: index, villages, pieces })
+    prove covers(more, index, demand)
+    batches += more
+  }
+
+  batches.sort_by(batch => -batch.villages)
+  batches
 }
 
 // Groups the wanted pieces by how many villages want them.
 fn Demand.pieces_by_popularity(self) -> Map<Int, BitSet> {
+  claim every _, group in result {
+    every piece: Int {
+      if group.has(piece) { @wants(piece) }
+    }
+  }
+
+  claim every piece: Int {
+    if @wants(piece) {
+      any _, group in result { group.has(piece) }
+    }
+  }
+
   var counts = List.filled(@book.piece_count(), 0), groups = Map<Int, BitSet>()
-  for gap in @gaps {
-    for piece in gap.iter() { counts[piece] += 1 }
+  for at, gap in @gaps {
+    invariant every n: Int {
+      (counts.get(n) else 0) >= 0
+        and ((counts.get(n) else 0) > 0) == any done in @gaps[..at] { done.has(n) }
+    }
+
+    spec before = counts
+    for piece in gap.iter() {
+      invariant every n: Int {
+        if _rest.has(n) { gap.has(n) }
+      }
+
+      invariant every n: Int {
+        (counts.get(n) else 0)
+          == (before.get(n) else 0) + if gap.has(n) and not _rest.has(n) { 1 } else { 0 }
+      }
+
+      counts[piece] += 1
+    }
   }
 
   for piece, count in counts {
+    invariant every _, group in groups {
+      every n: Int {
+        if group.has(n) { @wants(n) }
+      }
+    }
+
+    invariant every n in 0..piece {
+      if counts[n] > 0 { groups.get(counts[n]) is some(group) and group.has(n) }
+    }
+
     if count > 0 { groups.get_or_insert(count, BitSet()).add(piece) }
   }
 
   groups
+}
+
+// ## Terms for the claims
+
+pub spec fn is_asked_for(title: Name, book: Book, wanted: [Need]) -> Bool {
+  any need in wanted { need.title == title and need.book == book }
+}
+
+spec fn has_only_wanted_books(wanted: [Need], load: Card) -> Bool {
+  every title, part in load.cargo { is_asked_for(title, part.book, wanted) }
+}
+
+// The catalog has one book for each title.
+pub spec fn agree_on_books(wanted: [Need]) -> Bool {
+  every a in wanted {
+    every b in wanted { a.title != b.title or a.book == b.book }
+  }
+}
+
+spec fn has_only_missing(wanted: [Need], load: Card) -> Bool {
+  every title: Name, piece: Int {
+    if load.has(title, piece) {
+      any need in wanted { need.title == title and need.misses(piece) }
+    }
+  }
+}
+
+spec fn Demand.wants(self, piece: Int) -> Bool {
+  any gap in @gaps { gap.has(piece) }
+}
+
+// Whether the card has lost nothing, and gained only books and pieces that are in demand.
+spec fn adds_only(demands: [Demand], before: Card, after: Card) -> Bool {
+  has_right_books = every title, part in after.cargo {
+    before.cargo.get(title)?.book == part.book
+      or any demand in demands { demand.title == title and demand.book == part.book }
+  }
+
+  has_right_pieces = every title: Name, piece: Int {
+    if after.has(title, piece) and not before.has(title, piece) {
+      any demand in demands { demand.title == title and demand.wants(piece) }
+    }
+  }
+
+  after.capacity == before.capacity
+    and after.has_all(before)
+    and has_right_books
+    and has_right_pieces
+}
+
+spec fn is_full_for(load: Card, demand: Demand, pieces: BitSet) -> Bool {
+  every piece: Int {
+    if pieces.has(piece) { not load.can_add(demand.title, demand.book, piece) }
+  }
+}
+
+spec fn Batch.is_part_of(self, demands: [Demand]) -> Bool {
+  @demand < demands.size and every piece: Int {
+    if @pieces.has(piece) { demands[@demand].wants(piece) }
+  }
+}
+
+spec fn covers(batches: [Batch], index: Int, demand: Demand) -> Bool {
+  every piece: Int {
+    if demand.wants(piece) {
+      any batch in batches { batch.demand == index and batch.pieces.has(piece) }
+    }
+  }
 }

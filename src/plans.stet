@@ -76,6 +76,7 @@ fn drops_for(wanted: [Need], load: Card) -> Map<Name, Drop> {
 // `wanted` has a list of needs for each village on the route.
 pub fn make(route: Route, wanted: [List<Need>]) -> Plan {
   require wanted.size == route.villages.size
+  proved require planner.agree_on_books(wanted.flat_map(list => list))
 
   claim result.used <= route.capacity
   claim result.used == result.cargo.values().sum(part => part.book.bytes_in(part.pieces))
