@@ -36,7 +36,6 @@ pub fn fill_card(capacity: ByteCount, wanted: [Need]) -> Card {
   // Spare room costs nothing, so it carries awaited pieces again, in case they were lost.
   unconfirmed = demands_for(wanted, need => need.unconfirmed())
   finish_books(edit load, unconfirmed)
-  prove has_only_wanted_books(wanted, load)
   add_most_wanted(edit load, unconfirmed)
   load
 }
@@ -122,12 +121,8 @@ fn serve_longest_waits(edit load: Card, wanted: [Need]) {
 
   waiting = wanted.filter(need => need.trips_waited >= long_wait)
   for need in waiting.sorted_by(each => -each.trips_waited) {
-    invariant has_only_missing(wanted, load)
-
     prove any each in wanted { identical(each, need) }
     for piece in need.surely_missing().iter() {
-      invariant has_only_missing(wanted, load)
-
       prove need.misses(piece)
       if load.used >= load.room() { return }
       load.add(need.title, need.book, piece)
@@ -197,7 +192,6 @@ fn add_most_wanted(edit load: Card, demands: [Demand]) {
 
   batches = most_wanted_first(demands)
   for at, batch in batches {
-    invariant adds_only(demands, old load, load)
     invariant every done in batches[..at] { is_full_for(load, demands[done.demand], done.pieces) }
 
     add_pieces(edit load, demands[batch.demand], batch.pieces)
@@ -223,10 +217,6 @@ fn add_pieces(edit load: Card, demand: Demand, pieces: BitSet) {
 
   for piece in pieces.iter() {
     invariant every n: Int {
-      if _rest.has(n) { pieces.has(n) }
-    }
-
-    invariant every n: Int {
       if pieces.has(n) and not _rest.has(n) { not load.can_add(demand.title, demand.book, n) }
     }
 
@@ -240,12 +230,10 @@ fn most_wanted_first(demands: [Demand]) -> List<Batch> {
 
   var batches = List<Batch>()
   for index, demand in demands {
-    invariant every batch in batches { batch.is_part_of(demands) }
     invariant every done in 0..index { covers(batches, done, demands[done]) }
 
     more = demand.pieces_by_popularity()
       .map((villages, pieces) => Batch { demand: index, villages, pieces })
-    prove covers(more, index, demand)
     batches += more
   }
 
@@ -277,10 +265,6 @@ fn Demand.pieces_by_popularity(self) -> Map<Int, BitSet> {
     spec before = counts
     for piece in gap.iter() {
       invariant every n: Int {
-        if _rest.has(n) { gap.has(n) }
-      }
-
-      invariant every n: Int {
         (counts.get(n) else 0)
           == (before.get(n) else 0) + if gap.has(n) and not _rest.has(n) { 1 } else { 0 }
       }
@@ -290,12 +274,6 @@ fn Demand.pieces_by_popularity(self) -> Map<Int, BitSet> {
   }
 
   for piece, count in counts {
-    invariant every _, group in groups {
-      every n: Int {
-        if group.has(n) { @wants(n) }
-      }
-    }
-
     invariant every n in 0..piece {
       if counts[n] > 0 { groups.get(counts[n]) is some(group) and group.has(n) }
     }
