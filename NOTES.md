@@ -23,6 +23,8 @@ SPEC.md is a short brief, so these were decided without the owner.
 - A receipt is refused whole if it names an unknown book or piece, a trip that hasn't been loaded, or other pieces than the receipt on record with the same trip and serial.
 - Sending a piece again, even in spare room, starts its wait again.
 - A trip that's dated more than the patience ahead of the clock isn't waited for.
+- A tie goes to the book that's asked for first, by the route's order and then by each village's order of requests, and then to the lower piece. Equal waits are served in that order too.
+- The half of the card that's for long waits takes no overdue pieces. Spare room takes awaited pieces that finish a book first, and then the most wanted.
 - A visit at which a book was canceled or complete ends its long wait. A missed visit neither counts toward the wait nor ends it, and a request that's canceled and made again between two visits keeps its wait.
 - MISSED can't be taken back. At worst, it has pieces carried twice.
 - Only the last 100 trips are kept. Nothing is awaited from an earlier one, but its receipts still count.

@@ -1,4 +1,6 @@
+import random
 import ./pieces
+import ./plain_planner { Standing, Wish }
 
 fn numbers(list: Str) -> BitSet { pieces.parse(list) else panic("not a list of pieces") }
 
@@ -52,4 +54,47 @@ test "the longest wait gets half of the card" {
   atlas = Need { ..need("atlas", 900), trips_waited: 3 }
   expect chosen(400, [need("poems", 200), need("songs", 200), tales, atlas])
     == "atlas:0-1 poems:0-1"
+}
+
+// ## Against a plain planner
+
+fn need_for(wish: Wish) -> Need {
+  book = Book { bytes: wish.sizes.sum(), piece_bytes: wish.sizes[0] }
+  var made = Need { title: wish.title, book, confirmed: BitSet(), trips_waited: wish.visits_waited }
+  for piece, standing in wish.standings {
+    match standing {
+      :absent => {}
+      :overdue => made.overdue.add(piece)
+      :awaited => made.awaited.add(piece)
+      :confirmed => made.confirmed.add(piece)
+    }
+  }
+
+  made
+}
+
+// The sizes are small, so that ties and exact fits are common.
+fn random_wishes(edit rng: random.Rng) -> List<Wish> {
+  catalog = List.filled_by(4, _ => {
+    size = 1 + rng.below(4)
+    List.filled(rng.below(6), size) + [1 + rng.below(size)]
+  })
+
+  List.filled_by(rng.below(9), _ => {
+    book = rng.below(catalog.size)
+    kinds = [Standing.all[rng.below(4)], Standing.all[rng.below(4)]]
+    standings = catalog[book].map(_ => kinds[rng.below(2)])
+    Wish { title: "book-{book}", sizes: catalog[book], standings, visits_waited: rng.below(4) }
+  })
+}
+
+test "a card of any size is filled in the order that README.md gives" (seed: u64) {
+  var rng = random.new(seed)
+  wishes = random_wishes(edit rng)
+  for capacity in 1..=50 {
+    load = fill_card(capacity, wishes.map(need_for))
+    expected = plain_planner.choose(capacity, wishes)
+    expect expected.filter(piece => not load.has(piece.title, piece.number)) == []
+    expect load.used == expected.sum(piece => piece.size)
+  }
 }
