@@ -13,6 +13,7 @@ const catalog: List<(Text, List<Int>)> = [
 
 type Place = (Text, Text)  // a village and a title
 data Note { place: Place, trip: Int, serial: Int, pieces: Set<Int> }
+type Receipt = List<Note>  // with a note for each book that it names
 data Sent { place: Place, piece: Int, trip: Int, at: Moment }
 
 type World {
@@ -21,7 +22,7 @@ type World {
   wanted: Set<Place> = Set(),
   shelves: Map<Place, Set<Int>> = Map(),  // what the schools really have
   last_visit: Map<Text, Int> = Map(),
-  written: List<Note> = [],
+  written: List<Receipt> = [],
   arrived: List<Note> = [],
   sent: List<Sent> = [],
 }
@@ -53,17 +54,38 @@ fn World.is_awaited(self, place: Place, piece: Int) -> Bool {
   })
 }
 
-fn World.write_receipt(edit self, place: Place) -> Note {
-  trip = @last_visit.get(place.0) else 0
-  note = Note { place, trip, serial: @written.size, pieces: @shelves.get(place) else Set() }
-  @written.push(note)
-  note
+fn World.write_receipt(edit self, village: Text, titles: [Text]) -> Receipt {
+  trip = @last_visit.get(village) else 0
+  receipt = titles.map(title => {
+    place = (village, title)
+    Note { place, trip, serial: @written.size, pieces: @shelves.get(place) else Set() }
+  })
+
+  @written.push(receipt)
+  receipt
 }
 
-fn World.bring_home(edit self, note: Note) {
-  list: Text = if note.pieces.is_empty() { "none" } else { note.pieces.map(n => "{n}").join(",") }
-  @library.tell(["RECEIPT {note.place.0} {note.trip} {note.serial} {note.place.1}:{list}"])
-  @arrived.push(note)
+fn World.verdict_on(self, note: Note) -> Text {
+  serial = @newest(note.place)?.serial else -1
+  if note.serial > serial {
+    "recorded"
+  } else if note.serial == serial {
+    "repeated"
+  } else {
+    "stale"
+  }
+}
+
+fn World.bring_home(edit self, receipt: Receipt) {
+  var line: Text = "RECEIPT {receipt[0].place.0} {receipt[0].trip} {receipt[0].serial}"
+  for note in receipt {
+    list: Text = if note.pieces.is_empty() { "none" } else { note.pieces.map(n => "{n}").join(",") }
+    line += " {note.place.1}:{list}"
+  }
+
+  verdicts = receipt.map(note => "BOOK {note.place.1} {@verdict_on(note)}")
+  expect @library.ask(line) == verdicts
+  @arrived += receipt
 }
 
 // Returns the words of the one line that begins this way.
@@ -71,6 +93,21 @@ fn words_of(lines: [Text], start: Str) -> List<Text>? {
   found = lines.filter(line => line.starts_with(start))
   expect found.size <= 1
   (try found.first()).words().map(word => "{word}")
+}
+
+fn World.check_status(edit self, village: Text) {
+  lines = @library.ask("STATUS {village}")
+  for (title, sizes) in catalog {
+    place = (village, title)
+    line = words_of(lines, "WANTS {title} ")
+    expect (line is not none) == @wanted.has(place)
+    words = line else continue
+    all = List.filled_by(sizes.size, n => n)
+    lacking = all.filter(n => not @is_confirmed(place, n))
+    expect numbers(words[3]) == Set.of(all.filter(n => @is_confirmed(place, n)))
+    expect numbers(words[5]) == Set.of(lacking.filter(n => @is_awaited(place, n)))
+    expect numbers(words[7]) == Set.of(lacking.filter(n => not @is_awaited(place, n)))
+  }
 }
 
 // Loads a card, checks the whole list, and returns the pieces that are to be left at the stops.
@@ -136,8 +173,16 @@ fn World.take_random_step(edit self, edit rng: random.Rng) {
     }
     4 => @shelves[place] = Set()
     5..=6 => @library.now += day * 20
-    7..=9 => _ = @write_receipt(place)
-    10..=12 => if rng.choice(@written) is some(note) { @bring_home(note) }
+    7..=9 => {
+      var titles =
+        catalog.map(book => book.0).filter(title => title == place.1 or rng.below(2) == 0)
+      rng.shuffle(edit titles)
+      _ = @write_receipt(place.0, titles)
+    }
+    10..=12 => if rng.choice(@written) is some(receipt) {
+      @bring_home(receipt)
+      for village in villages { @check_status(village) }
+    }
     else => {
       route = villages.filter(village => village == place.0 or rng.below(2) == 0)
       @ride(1 + rng.below(500), route, () => rng.below(5) == 0)
@@ -156,7 +201,7 @@ test "every list is right, and once luck turns every school gets its books" (see
 
   // Each of these cards has over 100 bytes of the 741, unless it has all that's left.
   for _ in 0..8 {
-    for place in world.wanted.keys() { world.bring_home(world.write_receipt(place)) }
+    for place in world.wanted.keys() { world.bring_home(world.write_receipt(place.0, [place.1])) }
     world.ride(200, villages, () => false)
   }
 
