@@ -2,6 +2,7 @@
 // or never. The model reads only the replies' text, and shares no code with the server.
 import random
 import ./helpers { day, Library }
+import ./plain_planner { Piece, Standing, Wish }
 
 const villages: List<Text> = ["gloria", "plato", "ariguani"]
 
@@ -19,9 +20,10 @@ data Sent { place: Place, piece: Int, trip: Int, at: Moment }
 type World {
   library: Library = Library {},
   trip: Int = 0,
-  wanted: Set<Place> = Set(),
+  wanted: List<Place> = [],
   shelves: Map<Place, Set<Int>> = Map(),  // what the schools really have
   last_visit: Map<Text, Int> = Map(),
+  waits: Map<Place, Int> = Map(),  // how many visits in a row have left the book unfinished
   written: List<Receipt> = [],
   arrived: List<Note> = [],
   sent: List<Sent> = [],
@@ -51,6 +53,22 @@ fn World.is_awaited(self, place: Place, piece: Int) -> Bool {
   @sent.any(sent => {
     is_open = sent.trip > settled and @library.now < sent.at + day * 60
     is_open and sent.piece == piece and sent.place == place
+  })
+}
+
+fn World.standing(self, place: Place, piece: Int) -> Standing {
+  if @is_confirmed(place, piece) { return :confirmed }
+  if @is_awaited(place, piece) { return :awaited }
+  settled = @newest(place)?.trip else 0
+  was_sent = @sent.any(sent => sent.trip > settled and sent.piece == piece and sent.place == place)
+  if was_sent { :overdue } else { :absent }
+}
+
+fn World.wishes_of(self, village: Text) -> List<Wish> {
+  @wanted.filter(place => place.0 == village).map(place => {
+    (title, sizes) = catalog.first_where(book => book.0 == place.1) else panic("no such book")
+    standings = List.filled_by(sizes.size, n => @standing(place, n))
+    Wish { title, sizes, standings, visits_waited: @waits.get(place) else 0 }
   })
 }
 
@@ -110,14 +128,34 @@ fn World.check_status(edit self, village: Text) {
   }
 }
 
+fn check_choice(cargo: [Piece], capacity: Int, wishes: [Wish]) {
+  var missing = List<Piece>()
+  for wish in wishes {
+    for number, size in wish.sizes {
+      piece = Piece { title: wish.title, number, size }
+      if wish.standings[number] is :absent | :overdue { missing.push(piece) }
+    }
+  }
+
+  // A missing piece is left behind only if it wouldn't fit even without the awaited ones.
+  room = capacity - cargo.filter(piece => missing.has(piece)).sum(piece => piece.size)
+  expect missing.all(piece => cargo.has(piece) or piece.size > room)
+  expect Set.of(cargo) == Set.of(plain_planner.choose(capacity, wishes))
+}
+
 // Loads a card, checks the whole list, and returns the pieces that are to be left at the stops.
 fn World.load(edit self, capacity: Int, route: [Text]) -> List<Sent> {
   @trip += 1
+  preview = @library.ask("PLAN {capacity} {route.join(" ")}")
   lines = @library.ask("LOAD {@trip} {capacity} {route.join(" ")}")
-  var used = 0, left_behind = List<Int>(), outgoing = List<Sent>()
+  expect lines == preview
+
+  var cargo = List<Piece>(), left_behind = List<Int>(), outgoing = List<Sent>()
   for (title, sizes) in catalog {
-    carried = words_of(lines, "CARRY {title} ").map(words => numbers(words[2])) else Set()
-    used += carried.keys().sum(piece => sizes[piece])
+    carry_line = words_of(lines, "CARRY {title} ")
+    carried = carry_line.map(words => numbers(words[2])) else Set()
+    if carry_line is some(words) { expect words[3] == "{carried.keys().sum(n => sizes[n])}" }
+    cargo += carried.map(number => Piece { title, number, size: sizes[number] })
 
     for village in route {
       place = (village, title)
@@ -139,17 +177,26 @@ fn World.load(edit self, capacity: Int, route: [Text]) -> List<Sent> {
     expect carried.all(n => outgoing.any(sent => sent.place.1 == title and sent.piece == n))
   }
 
+  used = cargo.sum(piece => piece.size)
   expect used <= capacity and lines[0] == "CARD {used} of {capacity}"
   expect left_behind.all(size => size > capacity - used)
+  check_choice(cargo, capacity, route.flat_map(village => @wishes_of(village)))
   outgoing
 }
 
 fn World.ride(edit self, capacity: Int, route: [Text], is_unlucky: fn() -> Bool) {
   outgoing = @load(capacity, route)
+  list = @library.ask("TRIP {@trip}")
   for village in route {
     if is_unlucky() {
       @library.tell(["MISSED {@trip} {village}"])
       continue
+    }
+
+    for (title, _) in catalog {
+      edit wait = @waits.get_or_insert((village, title), 0)
+      outlook = words_of(list, "DROP {village} {title} ").map(words => words[4])
+      wait = if outlook == "unfinished" { wait + 1 } else { 0 }
     }
 
     @last_visit[village] = @trip
@@ -165,11 +212,11 @@ fn World.take_random_step(edit self, edit rng: random.Rng) {
   match rng.below(16) {
     0..=2 => {
       @library.tell(["WANT {place.0} {place.1}"])
-      @wanted.add(place)
+      @wanted.push_unique(place)
     }
     3 => {
       @library.tell(["CANCEL {place.0} {place.1}"])
-      @wanted.swap_remove(place)
+      @wanted.retain(each => each != place)
     }
     4 => @shelves[place] = Set()
     5..=6 => @library.now += day * 20
@@ -201,7 +248,7 @@ test "every list is right, and once luck turns every school gets its books" (see
 
   // Each of these cards has over 100 bytes of the 741, unless it has all that's left.
   for _ in 0..8 {
-    for place in world.wanted.keys() { world.bring_home(world.write_receipt(place.0, [place.1])) }
+    for place in copy world.wanted { world.bring_home(world.write_receipt(place.0, [place.1])) }
     world.ride(200, villages, () => false)
   }
 
