@@ -168,3 +168,127 @@ test "whatever fails, an acknowledged receipt isn't undone by an older one" {
     }
   })
 }
+
+// ## Every kind of change
+
+// Both villages await the poems from trip 1, and Gloria awaits piece 0 of the atlas too.
+fn with_a_trip(scenario: fn()) {
+  with_a_request(() => {
+    for request in [
+      "BOOK poems 200 100", "VILLAGE plato", "WANT gloria poems", "WANT plato poems",
+    ] {
+      expect send("reader", request) == "OK 0"
+    }
+
+    expect send("reader", "LOAD 1 300 gloria plato").starts_with("OK 6\n")
+    scenario()
+  })
+}
+
+const atlas_sent = "WANTS atlas confirmed none awaited 0 missing 1-4"
+const atlas_unsent = "WANTS atlas confirmed none awaited none missing 0-4"
+const poems_sent = "WANTS poems confirmed none awaited 0-1 missing none"
+const poems_unsent = "WANTS poems confirmed none awaited none missing 0-1"
+
+fn ok(lines: [Str]) -> Text { "OK {lines.size}\n{lines.join("\n")}".trim_end() }
+
+// `probe` is a request that changes nothing, with its replies before and after the change.
+data Change { request: Text, probe: Text, before: Text, after: Text }
+
+fn changes() -> List<Change> {
+  gloria = ok([atlas_sent, poems_sent])
+  plato = ok([poems_sent])
+  [
+    Change {
+      request: "BOOK tales 1 1",
+      probe: "RECEIPT plato 0 1 tales:1",
+      before: "ERR unknown_book there is no such book",
+      after: "ERR unknown_piece the book has no such piece",
+    },
+    Change {
+      request: "VILLAGE ariguani",
+      probe: "STATUS ariguani",
+      before: "ERR unknown_village there is no such village",
+      after: ok([]),
+    },
+    Change {
+      request: "WANT plato atlas",
+      probe: "STATUS plato",
+      before: plato,
+      after: ok([poems_sent, atlas_unsent]),
+    },
+    Change {
+      request: "CANCEL gloria atlas",
+      probe: "STATUS gloria",
+      before: gloria,
+      after: ok([poems_sent]),
+    },
+    Change {
+      request: "RECEIPT gloria 1 1 atlas:0 poems:none",
+      probe: "STATUS gloria",
+      before: gloria,
+      after: ok(["WANTS atlas confirmed 0 awaited none missing 1-4", poems_unsent]),
+    },
+    Change {
+      request: "LOAD 2 350 gloria",
+      probe: "STATUS gloria",
+      before: gloria,
+      after: ok(["WANTS atlas confirmed none awaited 0-4 missing none", poems_sent]),
+    },
+    Change {
+      request: "MISSED 1 plato",
+      probe: "STATUS plato",
+      before: plato,
+      after: ok([poems_unsent]),
+    },
+  ]
+}
+
+test "each kind of change survives a power cut, and can be sent again" {
+  change = changes()[each(0..changes().size)]
+  with_a_trip(() => {
+    expect send("reader", change.probe) == change.before
+    reply = send("reader", change.request)
+    expect reply.starts_with("OK ")
+
+    power_loss()
+    start([])
+    sign_in("again")
+    expect send("again", change.probe) == change.after
+    expect send("again", change.request) == reply.replace("recorded", "repeated")
+    expect send("again", change.probe) == change.after
+  })
+}
+
+test "whatever fails, each kind of change is made whole or not at all, and can be sent again" {
+  change = changes()[each(0..changes().size)]
+  with_a_trip(() => {
+    reply = simulate(() => send("reader", change.request))
+    sign_in("again")
+    seen = send("again", change.probe)
+    expect seen == change.after or (seen == change.before and not reply.starts_with("OK"))
+
+    // The second reply is a promise too, even if the first try had made the change.
+    expect send("again", change.request).starts_with("OK ")
+    power_loss()
+    start([])
+    sign_in("last")
+    expect send("last", change.probe) == change.after
+  })
+}
+
+test "when readers change the same village and trip at once, every change is kept" {
+  with_a_trip(() => {
+    requests = ["WANT plato atlas", "CANCEL plato poems", "MISSED 1 gloria", "MISSED 1 plato"]
+    for n in 0..requests.size { sign_in("reader-{n}") }
+    replies = simulate(only: [], () => {
+      tasks.map_index(requests.size, n => send("reader-{n}", requests[n]))
+    })
+
+    expect replies.all(reply => reply == "OK 0")
+    expect send("reader", "STATUS gloria") == ok([atlas_unsent, poems_unsent])
+    expect send("reader", "STATUS plato") == ok([atlas_unsent])
+    expect send("reader", "WANT plato poems") == "OK 0"
+    expect send("reader", "STATUS plato") == ok([atlas_unsent, poems_unsent])
+  })
+}
