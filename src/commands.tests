@@ -11,6 +11,7 @@ fn library_after(lines: [Str]) -> Library {
 test "a malformed request is told why" {
   var library = Library {}
   expect library.ask("") fails :unknown_command
+  expect protocol.parse([0xff]) fails :unknown_command
   expect library.ask("book atlas 5 5") fails :unknown_command
   expect library.ask("BOOK atlas 5") fails :bad_arguments
   expect library.ask("BOOK ../atlas 5 5") fails :bad_name
@@ -78,10 +79,19 @@ test "a receipt can be sent again, but not altered" {
   expect library.ask("RECEIPT gloria 0 1 atlas:0-2") fails :receipt_differs
 }
 
+test "a receipt may name a book twice, but can't record two things about it" {
+  var library = library_after([])
+  expect library.ask("RECEIPT gloria 0 1 atlas:0 atlas:1") fails :receipt_differs
+  expect library.ask("RECEIPT gloria 0 1 atlas:1 atlas:1")
+    == ["BOOK atlas recorded", "BOOK atlas repeated"]
+}
+
 test "a receipt for something that doesn't exist is refused" {
   var library = library_after([])
   expect library.ask("RECEIPT gloria 0 1") fails :bad_arguments
   expect library.ask("RECEIPT gloria 0 1 atlas") fails :bad_pieces
+  expect library.ask("RECEIPT gloria 0 1 atlas:{each("", "3-1")}") fails :bad_pieces
+  expect library.ask("RECEIPT gloria 0 {1 << 60} atlas:0") fails :bad_number
   expect library.ask("RECEIPT gloria 0 1 atlas:5") fails :unknown_piece
   expect library.ask("RECEIPT gloria 0 1 atls:0") fails :unknown_book
   expect library.ask("RECEIPT glria 0 1 atlas:0") fails :unknown_village

@@ -97,6 +97,21 @@ test "a delivery is awaited for as long as --patience-days says" {
   })
 }
 
+test "the store makes room for trip 101, and goes on from there after a power cut" {
+  with_a_request(() => {
+    for trip in 1..=101 {
+      expect send("reader", "LOAD {trip} 300 gloria").starts_with("OK 3\n")
+    }
+
+    power_loss()
+    start([])
+    sign_in("again")
+    expect send("again", "LOAD 1 300 gloria").starts_with("ERR unknown_trip ")
+    expect send("again", "LOAD 102 300 gloria").starts_with("OK 3\n")
+    expect send("again", "TRIPS").starts_with("OK 100\nTRIP 3 ")
+  })
+}
+
 test "a receipt that's refused partway changes nothing" {
   with_a_request(() => {
     expect send("reader", "RECEIPT gloria 0 1 atlas:0 atls:0").starts_with("ERR unknown_book ")
