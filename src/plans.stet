@@ -1,5 +1,5 @@
 // A plan for one route: what goes on the card, and what each stop gets from it.
-import ./books { ByteCount }
+import ./books { Book, ByteCount }
 import ./card { Card, Cargo }
 import ./names { Name }
 import ./needs { Drop, Need }
@@ -17,6 +17,16 @@ pub data Plan { capacity: ByteCount, used: Size, cargo: Map<Name, Cargo>, stops:
 
 pub spec fn carries(cargo: Map<Name, Cargo>, title: Name, piece: Int) -> Bool {
   cargo.get(title) is some(part) and part.pieces.has(piece)
+}
+
+pub spec fn Plan.has_room_for(self, title: Name, book: Book, piece: Int) -> Bool {
+  not carries(@cargo, title, piece) and @used + book.bytes_in_piece(piece) <= @capacity
+}
+
+spec fn Plan.is_full_for(self, need: Need) -> Bool {
+  every piece: Int {
+    if need.lacks(piece) { not @has_room_for(need.title, need.book, piece) }
+  }
 }
 
 // Whether a drop has the cargo's unconfirmed pieces, and the outlook that follows from them.
@@ -84,6 +94,10 @@ pub fn make(route: Route, wanted: [List<Need>]) -> Plan {
   claim every title, part in result.cargo {
     part.bytes == part.book.bytes_in(part.pieces)
       and any list in wanted { planner.is_asked_for(title, part.book, list) }
+  }
+
+  claim every list in wanted {
+    every need in list { result.is_full_for(need) }
   }
 
   // Each stop gets the drops for its own needs, out of this plan's cargo.

@@ -260,11 +260,23 @@ spec fn State.fits(self, plan: Plan, capacity: Int) -> Bool {
     and plan.capacity == capacity
 }
 
+// Whether none of the pieces that the village lacks, and that are left behind, would have fit.
+spec fn State.is_full_for(self, plan: Plan, village: Name) -> Bool {
+  wants = @villages.row(village)?.wants else return false
+  every title in wants {
+    @books.row(title) is some(book) and every piece in 0..book.piece_count() {
+      @is_confirmed(village, title, piece) or not plan.has_room_for(title, book, piece)
+    }
+  }
+}
+
 spec fn State.is_true_plan(self, plan: Plan, route: Route, timing: Timing) -> Bool {
   @fits(plan, route.capacity)
     and plan.stops.size == route.villages.size
     and every at, stop in plan.stops {
-      stop.village == route.villages[at] and @is_true_stop(stop, plan.cargo, timing)
+      stop.village == route.villages[at]
+        and @is_true_stop(stop, plan.cargo, timing)
+        and @is_full_for(plan, stop.village)
     }
 }
 
