@@ -5,6 +5,8 @@ SPEC.md is a short brief, so these were decided without the owner.
 - **Can a village lose a piece?** Assumed so, since school computers break. A receipt lists all that the village holds of each book that it names, so a newer receipt can take pieces back.
 - **How long may a delivery stay unconfirmed?** Assumed 60 days. After that, its pieces are planned again.
 - **Does the server hold the books themselves?** Assumed not. It knows their sizes, and the card's reader copies the pieces on the loading list.
+- **Should a request that's made again keep its place in line?** Assumed not, once the village has had a visit without it.
+- **May two readers send opposite requests?** Assumed not. WANT and CANCEL have no serial, so the last to arrive wins, even if it's a WANT that's sent again after another reader's CANCEL.
 
 ## Rules that must always hold
 1. The load never exceeds the card.
@@ -30,4 +32,4 @@ SPEC.md is a short brief, so these were decided without the owner.
 - Only the last 100 trips are kept. Nothing is awaited from an earlier one, but its receipts still count.
 - Every token may use every command.
 - The quotas are 10,000 books of up to 1,000 pieces, 1,000 villages with up to 1,000 requests each, and 32 stops on a route. A name has at most 64 bytes, a request 64 KiB, and a book or a card 16 TiB. A longer receipt can be split by book into lines with the same trip and serial.
-- Other readers wait while a route is planned. That takes about 2 seconds at the quotas, where 100 trips took about 600 MB of memory.
+- Other readers wait while a route is planned. At the quotas that takes about 2 seconds, or 3 to 6 once 100 trips are kept, which take about 600 MB of memory.

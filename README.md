@@ -74,10 +74,29 @@ A piece that was sent is *awaited* until a receipt from that trip or a later one
 This is greedy, so another load could sometimes finish more books.
 
 ## What's proved
-- A plan's pieces never add up to more than the card's size, and the space that it reports counts each piece once.
-- No command but RECEIPT changes what's confirmed. Recording what a village holds of one book changes nothing for another village or book.
-- A receipt for a book is believed exactly when it's newer than the one on record. Otherwise it changes nothing.
-- When a request is looked up for planning, its confirmed pieces are exactly those on that village's newest receipt.
-- For one request, the outlook is `finishes` exactly when each piece is confirmed or on the card, and `unfinished` exactly when some other piece isn't even awaited. Its drop is every unconfirmed piece on the card.
+**Of every plan that PLAN or LOAD makes:**
+- Its pieces, at their sizes in the catalog, never add up to more than the card, and the space that it reports counts each piece once.
+- If a stop wants a piece and hasn't confirmed it, that piece is left behind only if it doesn't fit in the room that's left.
+- Each stop has a drop for just the books that it wants and hasn't confirmed in full. The drop is every piece of that book on the card that isn't on that village's newest receipt.
+- The outlook is `finishes` exactly when each piece is on that village's receipt or on the card, and `unfinished` exactly when some other piece isn't even awaited.
+- An unconfirmed piece is awaited exactly when a kept trip had it for that village, didn't miss the village, is dated within the patience of now, and has no receipt for that book from it or a later trip. That goes for STATUS too.
 
-The proofs assume that the store's tables work as documented. The rest is only tested: reading requests and handing them to these functions, writing replies, matching each stop with its own requests, which pieces are awaited, the choice of pieces, sign-in, and that an acknowledged change survives a crash or a power cut. One test plays seasons of lost pieces and late receipts against a model, and test/largest.py runs the built server at its quotas.
+**Of the planner,** given the route's requests: some stop lacks each piece that it loads, and awaited pieces get only the room in which no missing piece fits.
+
+**Of commands:**
+- What a village has confirmed of a book changes only by a RECEIPT from that village, with a newer trip and serial, and then to just what that receipt lists for the book.
+- A RECEIPT that names each book once is accepted exactly when its village, books and pieces exist, its trip isn't still to come, and it doesn't contradict the receipt on record with the same trip and serial. It's then believed about each book for which it's newer.
+- A PLAN, or a LOAD of the next trip, is accepted if its villages and the books that they want exist. LOAD records the plan that it returns. A repeated LOAD changes nothing, and if it's accepted, it returns the recorded plan.
+- MISSED marks just that stop of that trip. Only it and LOAD change the trips.
+- No request is carried out before a valid token, and no command succeeds unless the store reports that it was saved.
+
+**Of every change to the saved data,** and checked again at run time: a receipt gives way only to a newer one, and none is from a trip that's still to come. No book is cut again, and no book or village is removed. No trip's number is used twice, and a trip keeps its list, date and missed stops until 100 more have been loaded.
+
+The proofs begin at a parsed request, and end before the reply is written as text. They don't rule out a panic or a request that never ends, and they assume that the store and the token check work as documented.
+
+## What's only tested
+- Reading requests, writing replies, and passing each request, the time and the patience to the proved functions.
+- What BOOK, VILLAGE, WANT and CANCEL record, a receipt that names a book twice, and that the store discards a change that's refused partway.
+- The rest of the order of choice, including how long a request has waited and which pieces are overdue. The planner is compared with a plain one on random requests, and through whole seasons of lost pieces, missed stops and late receipts.
+- That each kind of change survives a crash or a power cut once it's acknowledged, is made whole or not at all, and can be sent again. Other tests have several readers call at once.
+- The quotas, at which test/largest.py runs the built server.
