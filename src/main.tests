@@ -276,6 +276,7 @@ test "each kind of change survives a power cut, and can be sent again" {
 }
 
 test "whatever fails, each kind of change is made whole or not at all, and can be sent again" {
+  set_time_limit(120s)
   change = changes()[each(0..changes().size)]
   with_a_trip(() => {
     reply = simulate(() => send("reader", change.request))
