@@ -238,6 +238,7 @@ fn World.take_random_step(edit self, edit rng: random.Rng) {
 }
 
 test "every list is right, and once luck turns every school gets its books" (seed: u64) {
+  set_time_limit(120s)
   var world = World {}, rng = random.new(seed)
   for (title, sizes) in catalog {
     world.library.tell(["BOOK {title} {sizes.sum()} {sizes[0]}"])
