@@ -323,3 +323,24 @@ test "a wait ends at a visit when the village didn't lack the book" {
   library.tell([reopening])
   expect not library.is_atlas_first()
 }
+
+// ## Trips that are no longer kept
+
+fn Library.ride_elsewhere(edit self, first_trip: Int, count: Int) {
+  @tell(["VILLAGE ariguani"])
+  for trip in first_trip..first_trip + count { @tell(["LOAD {trip} 200 ariguani"]) }
+}
+
+test "a wait outlasts the trips that it began on" {
+  visits = each(1, 2)
+  var library = after_visits(visits)
+  library.ride_elsewhere(visits + 1, each(98, 99, 100))
+  expect library.is_atlas_first() == (visits == 2)
+}
+
+test "a silent village gets the rest of a book before its start again, however many trips pass" {
+  var library = after_first_trip()
+  library.ride_elsewhere(2, each(99, 100))
+  library.now += day * 60
+  expect library.ask("PLAN 150 gloria").has("DROP gloria atlas 3-4 unfinished")
+}
