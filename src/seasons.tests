@@ -51,7 +51,8 @@ fn World.is_confirmed(self, place: Place, piece: Int) -> Bool {
 fn World.is_awaited(self, place: Place, piece: Int) -> Bool {
   settled = @newest(place)?.trip else 0
   @sent.any(sent => {
-    is_open = sent.trip > settled and @library.now < sent.at + day * 60
+    is_kept = sent.trip > @trip - 100
+    is_open = is_kept and sent.trip > settled and @library.now < sent.at + day * 60
     is_open and sent.piece == piece and sent.place == place
   })
 }
@@ -145,9 +146,9 @@ fn check_choice(cargo: [Piece], capacity: Int, wishes: [Wish]) {
 
 // Loads a card, checks the whole list, and returns the pieces that are to be left at the stops.
 fn World.load(edit self, capacity: Int, route: [Text]) -> List<Sent> {
-  @trip += 1
+  trip = @trip + 1
   preview = @library.ask("PLAN {capacity} {route.join(" ")}")
-  lines = @library.ask("LOAD {@trip} {capacity} {route.join(" ")}")
+  lines = @library.ask("LOAD {trip} {capacity} {route.join(" ")}")
   expect lines == preview
 
   var cargo = List<Piece>(), left_behind = List<Int>(), outgoing = List<Sent>()
@@ -169,8 +170,7 @@ fn World.load(edit self, capacity: Int, route: [Text]) -> List<Sent> {
       expect (words[4] == "finishes") == behind.is_empty()
       expect (words[4] == "unfinished") == behind.any(n => not @is_awaited(place, n))
       left_behind += behind.map(n => sizes[n])
-      outgoing += numbers(words[3])
-        .map(piece => Sent { place, piece, trip: @trip, at: @library.now })
+      outgoing += numbers(words[3]).map(piece => Sent { place, piece, trip, at: @library.now })
     }
 
     // Every piece on the card is for somebody.
@@ -181,6 +181,7 @@ fn World.load(edit self, capacity: Int, route: [Text]) -> List<Sent> {
   expect used <= capacity and lines[0] == "CARD {used} of {capacity}"
   expect left_behind.all(size => size > capacity - used)
   check_choice(cargo, capacity, route.flat_map(village => @wishes_of(village)))
+  @trip = trip
   outgoing
 }
 
@@ -204,6 +205,14 @@ fn World.ride(edit self, capacity: Int, route: [Text], is_unlucky: fn() -> Bool)
       @sent.push(sent)
       if not is_unlucky() { @shelves.get_or_insert(sent.place, Set()).add(sent.piece) }
     }
+  }
+}
+
+// These trips push earlier ones out of the last 100. The model forgets no wait and no delivery.
+fn World.ride_elsewhere(edit self, count: Int) {
+  for _ in 0..count {
+    @trip += 1
+    @library.tell(["LOAD {@trip} 1 elsewhere"])
   }
 }
 
@@ -245,7 +254,12 @@ test "every list is right, and once luck turns every school gets its books" (see
   }
 
   for village in villages { world.library.tell(["VILLAGE {village}"]) }
-  for _ in 0..80 { world.take_random_step(edit rng) }
+  world.library.tell(["VILLAGE elsewhere"])
+  is_busy = rng.below(2) == 0
+  for _ in 0..80 {
+    world.take_random_step(edit rng)
+    if is_busy and rng.below(20) == 0 { world.ride_elsewhere(90 + rng.below(11)) }
+  }
 
   // Each of these cards has over 100 bytes of the 741, unless it has all that's left.
   for _ in 0..8 {
