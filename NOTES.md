@@ -29,7 +29,7 @@ SPEC.md is a short brief, so these were decided without the owner.
 - The half of the card that's for long waits takes no overdue pieces. Spare room takes awaited pieces that finish a book first, and then the most wanted.
 - A visit at which a book was canceled or complete ends its long wait. A missed visit neither counts toward the wait nor ends it, and a request that's canceled and made again between two visits keeps its wait.
 - MISSED can't be taken back. At worst, it has pieces carried twice.
-- Only the last 100 trips are kept. Nothing is awaited from an earlier one, but its receipts still count.
+- Only the last 100 trips are kept. An earlier one's unconfirmed pieces are overdue and no longer awaited. Its visits still count toward a wait, and its receipts still count.
 - Every token may use every command.
 - The quotas are 10,000 books of up to 1,000 pieces, 1,000 villages with up to 1,000 requests each, and 32 stops on a route. A name has at most 64 bytes, a request 64 KiB, and a book or a card 16 TiB. A longer receipt can be split by book into lines with the same trip and serial.
 - Other readers wait while a route is planned. At the quotas that takes about 2 seconds, or 3 to 6 once 100 trips are kept, which take about 600 MB of memory.

@@ -112,6 +112,21 @@ test "the store makes room for trip 101, and goes on from there after a power cu
   })
 }
 
+test "what a trip delivered is still known after it's no longer kept, and after a power cut" {
+  with_a_request(() => {
+    expect send("reader", "VILLAGE plato") == "OK 0"
+    expect send("reader", "LOAD 1 300 gloria") == first_list
+    for trip in 2..=101 {
+      expect send("reader", "LOAD {trip} 1 plato") == "OK 1\nCARD 0 of 1"
+    }
+
+    power_loss()
+    start([])
+    sign_in("again")
+    expect send("again", "PLAN 150 gloria").ends_with("DROP gloria atlas 3-4 unfinished")
+  })
+}
+
 test "a receipt that's refused partway changes nothing" {
   with_a_request(() => {
     expect send("reader", "RECEIPT gloria 0 1 atlas:0 atls:0").starts_with("ERR unknown_book ")

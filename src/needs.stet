@@ -3,6 +3,7 @@ import bitset { BitSet }
 import ./books { Book }
 import ./card { Card }
 import ./names { Name }
+import ./past { Past }
 import ./receipts { Holding }
 
 // What a trip set out to leave at one village, for each book that the village lacked.
@@ -38,10 +39,23 @@ pub spec fn Visit.brought(self, title: Name, piece: Int) -> Bool {
   @drops.get(title) is some(drop) and drop.pieces.has(piece)
 }
 
+// A receipt from that trip or a later one settles a delivery: what isn't listed was lost.
+fn is_settled_by(newest: Holding?, trip: Int) -> Bool {
+  newest is some(holding) and holding.stamp.trip >= trip
+}
+
+// A visit ends a wait unless it leaves the book unfinished. It has no drop for a book that's
+// complete or isn't wanted.
+pub fn wait_after(trips_waited: Size, drop: Drop?) -> Size {
+  if drop?.outlook == :unfinished { trips_waited + 1 } else { 0 }
+}
+
+// `past` sums up the visits that came before those in `visits`.
 pub fn Need.new(
   title: Name,
   book: Book,
   newest: Holding?,
+  past: Past,
   visits: [Visit],
   timing: Timing,
 ) -> Need {
@@ -57,7 +71,12 @@ pub fn Need.new(
       })
   }
 
-  var need = Need { title, book, confirmed: newest?.pieces else BitSet() }
+  confirmed = newest?.pieces else BitSet()
+  var need = Need { title, book, confirmed, trips_waited: past.trips_waited }
+  for delivery in past.deliveries {
+    if not is_settled_by(newest, delivery.trip) { need.overdue.add_all(delivery.pieces) }
+  }
+
   for at, visit in visits {
     invariant every piece: Int {
       need.awaited.has(piece) == any earlier in visits[..at] {
@@ -65,15 +84,10 @@ pub fn Need.new(
       }
     }
 
-    drop = visit.drops.get(title) else {
-      need.trips_waited = 0  // The book was complete then, or wasn't wanted.
-      continue
-    }
-
-    need.trips_waited = if drop.outlook is :unfinished { need.trips_waited + 1 } else { 0 }
-
-    // A receipt from that trip or a later one has settled it: what isn't listed was lost.
-    if newest is some(holding) and holding.stamp.trip >= visit.trip { continue }
+    found = visit.drops.get(title)
+    need.trips_waited = wait_after(need.trips_waited, found)
+    drop = found else continue
+    if is_settled_by(newest, visit.trip) { continue }
     if visit.is_overdue(timing) {
       need.overdue.add_all(drop.pieces)
     } else {

@@ -162,7 +162,8 @@ fn State.need(self, village: Name, title: Name, visits: [Visit], timing: Timing)
     result.title == title and @agrees_with(result, village, timing)
   }
 
-  Need(title, @book(title), @receipts.holding(village, title), visits, timing)
+  newest = @receipts.holding(village, title)
+  Need(title, @book(title), newest, @trips.past_of(village, title), visits, timing)
 }
 
 pub fn State.plan(self, route: Route, timing: Timing) -> Plan {

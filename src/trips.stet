@@ -2,7 +2,8 @@
 import server/store
 import ./names { Name }
 import ./needs { Drop, Visit }
-import ./plans { Plan }
+import ./past { Past }
+import ./plans { Plan, Stop }
 import ./rejection { Rejection }
 
 const trips_kept = 100
@@ -20,6 +21,7 @@ pub spec fn Trip.drops_at(self, village: Name) -> Map<Name, Drop>? {
 pub type Trips {
   pub readonly last: Size = 0,
   pub readonly recent: store.Table<Int, Trip> = store.Table(max_rows: trips_kept),
+  past: store.Table<(Name, Name), Past> = store.Table(),  // by village and title
 }
 
 pub Trips is store.Tables
@@ -33,7 +35,35 @@ pub fn Trips.get(self, number: Size) -> Trip {
 pub fn Trips.add(edit self, take trip: Trip) {
   @last += 1
   @recent.insert(@last, trip)
-  @recent.remove(@last - trips_kept)
+  @retire(@last - trips_kept)
+}
+
+// A trip's list is dropped, but what it did for each request is remembered.
+fn Trips.retire(edit self, number: Int) {
+  trip = @recent.get(number) else return
+  for stop in trip.plan.stops {
+    if not trip.missed.has(stop.village) { @remember(number, stop) }
+  }
+
+  @recent.remove(number)
+}
+
+fn Trips.remember(edit self, number: Int, stop: Stop) {
+  // A visit can also end the wait for a book that it has no drop for.
+  var titles = Set.of(stop.drops.keys())
+  for row in @past.all().under(stop.village) {
+    if row.value().trips_waited > 0 { titles.add(row.key().1) }
+  }
+
+  for title in titles {
+    var past = @past_of(stop.village, title)
+    past.add_visit(number, stop.drops.get(title))
+    @past.put((stop.village, title), past)
+  }
+}
+
+pub fn Trips.past_of(self, village: Name, title: Name) -> Past {
+  @past.get((village, title)) else Past {}
 }
 
 pub fn Trips.mark_missed(edit self, number: Size, village: Name) {
