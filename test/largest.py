@@ -3,6 +3,7 @@
 import os
 import socket
 import subprocess
+import time
 from concurrent.futures import ThreadPoolExecutor
 
 PORT = int(os.environ["PORT"])
@@ -56,6 +57,16 @@ def add_requests(stop):
         reader.ask(f"RECEIPT {ROUTE[stop]} 0 1 {holdings}")
 
 
+def seconds_to_plan_nothing(reader):
+    """These villages have no requests and no visits. Taking the best of five leaves out noise."""
+    times = []
+    for _ in range(5):
+        start = time.monotonic()
+        assert reader.ask(f"PLAN 1 {' '.join(VILLAGES[-32:])}") == ["CARD 0 of 1"]
+        times.append(time.monotonic() - start)
+    return min(times)
+
+
 server = start_server()
 try:
     reader = Reader()
@@ -66,6 +77,8 @@ try:
         list(pool.map(add_requests, range(len(ROUTE))))
     for request in ["BOOK one-more 1 1", "VILLAGE one-more", f"WANT {ROUTE[0]} {BOOKS[1]}"]:
         assert reader.send(request)[:2] == ["ERR", "quota"], request
+
+    with_no_trips = seconds_to_plan_nothing(reader)
 
     # This card has room for the rest of 2,000 books, and just that many are wanted at four stops.
     stops = " ".join(ROUTE)
@@ -85,6 +98,13 @@ try:
     assert reader.ask("TRIP 1") == small
     assert reader.ask("TRIP 2") == large
     assert reader.ask(f"STATUS {ROUTE[0]}") == status
+
+    # The two largest trips stop being kept, and other villages' lists don't slow a plan down.
+    for trip in range(3, 103):
+        reader.ask(f"LOAD {trip} 1 {ROUTE[trip % 32]}")
+    assert reader.send("TRIP 2")[:2] == ["ERR", "unknown_trip"]
+    with_100_trips = seconds_to_plan_nothing(reader)
+    assert with_100_trips < with_no_trips + 0.02, (with_no_trips, with_100_trips)
 
     server.terminate()
     assert server.wait(30) == 0
