@@ -32,4 +32,4 @@ SPEC.md is a short brief, so these were decided without the owner.
 - Only the last 100 trips are kept. An earlier one's unconfirmed pieces are overdue and no longer awaited. Its visits still count toward a wait, and its receipts still count.
 - Every token may use every command.
 - The quotas are 10,000 books of up to 1,000 pieces, 1,000 villages with up to 1,000 requests each, and 32 stops on a route. A name has at most 64 bytes, a request 64 KiB, and a book or a card 16 TiB. A longer receipt can be split by book into lines with the same trip and serial.
-- Other readers wait while a route is planned. At the quotas that takes about 2 seconds, or 3 to 6 once 100 trips are kept, which take about 600 MB of memory.
+- Other readers wait while a route is planned. At the quotas that takes 2 to 3 seconds, and 100 kept trips take up to 1.4 GB of memory. A request that computes for 10 seconds is cut off.

@@ -44,10 +44,10 @@ fn is_settled_by(newest: Holding?, trip: Int) -> Bool {
   newest is some(holding) and holding.stamp.trip >= trip
 }
 
-// A visit ends a wait unless it leaves the book unfinished. It has no drop for a book that's
+// A visit ends a wait unless it leaves the book unfinished. It has no outlook for a book that's
 // complete or isn't wanted.
-pub fn wait_after(trips_waited: Size, drop: Drop?) -> Size {
-  if drop?.outlook == :unfinished { trips_waited + 1 } else { 0 }
+pub fn wait_after(trips_waited: Size, outlook: Outlook?) -> Size {
+  if outlook == :unfinished { trips_waited + 1 } else { 0 }
 }
 
 // `past` sums up the visits that came before those in `visits`.
@@ -84,9 +84,8 @@ pub fn Need.new(
       }
     }
 
-    found = visit.drops.get(title)
-    need.trips_waited = wait_after(need.trips_waited, found)
-    drop = found else continue
+    need.trips_waited = wait_after(need.trips_waited, visit.drops.get(title)?.outlook)
+    drop = visit.drops.get(title) else continue
     if is_settled_by(newest, visit.trip) { continue }
     if visit.is_overdue(timing) {
       need.overdue.add_all(drop.pieces)

@@ -10,7 +10,7 @@ pub data Past { trips_waited: Size = 0, deliveries: List<Delivery> = [] }
 
 // Visits have to be added oldest first. `drop` is none if the village didn't lack the book then.
 pub fn Past.add_visit(edit self, trip: Int, drop: Drop?) {
-  @trips_waited = needs.wait_after(@trips_waited, drop)
+  @trips_waited = needs.wait_after(@trips_waited, drop?.outlook)
   sent = drop?.pieces else return
   for edit delivery in @deliveries { delivery.pieces.remove_all(sent) }
   @deliveries.push(Delivery { trip, pieces: sent })

@@ -28,11 +28,11 @@ pub fn status_line(need: Need) -> Text {
 
 pub fn trip_lines(history: Trips) -> List<Text> {
   var lines = List<Text>()
-  for row in history.recent.all() {
-    trip = row.value()
+  history.recent.scan_from(1, (number, trip) => {
     route = trip.plan.route()
-    lines.push("TRIP {row.key()} {trip.loaded_at} {route.capacity} {route.villages.join(" ")}")
-  }
+    lines.push("TRIP {number} {trip.loaded_at} {route.capacity} {route.villages.join(" ")}")
+    true
+  })
 
   lines
 }

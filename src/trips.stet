@@ -117,11 +117,13 @@ pub fn Trips.visits_to(self, village: Name) -> List<Visit> {
   claim @are_visits_to(result, village)
 
   var visits = List<Visit>()
-  for row in @recent.all() {
-    trip = row.value()
-    if trip.missed.has(village) { continue }
-    stop = trip.plan.stops.first_where(each => each.village == village) else continue
-    visits.push(Visit { trip: row.key(), loaded_at: trip.loaded_at, drops: stop.drops })
+  for number in @recent.keys_in(:all) {
+    // A trip can take megabytes, and `read` doesn't copy it.
+    _ = @recent.read(number, trip => {
+      if trip.missed.has(village) { return }
+      stop = trip.plan.stops.first_where(each => each.village == village) else return
+      visits.push(Visit { trip: number, loaded_at: trip.loaded_at, drops: stop.drops })
+    })
   }
 
   visits
