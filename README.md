@@ -60,12 +60,12 @@ A request is one line of words. The reply is `OK n` and then n lines, or `ERR co
 
 A **list** has `CARD used of card-bytes`, then `CARRY title pieces bytes` for what to load, and then, in the route's order, `DROP village title pieces outlook` for what to leave at each stop. The outlook is `finishes`, `likely` (if earlier pieces that aren't confirmed did arrive) or `unfinished`.
 
-A **receipt** is written at the school, after copying. It lists *all* the pieces that the school holds of each book that it names, and should say `title:none` for a wanted book of which it has none. `trip` is the latest trip whose card the school has seen, or 0, and `serial` goes up with each receipt that the school writes. For each book, the receipt with the highest trip, and then the highest serial, is believed.
+A **receipt** is written at the school, after copying. It lists *all* the pieces that the school holds of each book that it names, and should say `title:none` for a wanted book of which it has none. `trip` is the highest-numbered trip whose card the school has seen, or 0, and `serial` goes up with each receipt that the school writes. For each book, the receipt with the highest trip, and then the highest serial, is believed.
 
-A refused request changes nothing. After `ERR down` or no reply it may have been saved, so send it again, which is safe. The server closes the connection after `denied`, `busy`, `too_long`, `unknown_command` and `down`. src/rejection.stet has the other codes.
+A refused request changes nothing. After `ERR down` or no reply it may have been saved, so send it again. That's safe, except that a WANT or CANCEL can undo the opposite request if another reader made it meanwhile. The server closes the connection after `denied`, `busy`, `too_long`, `unknown_command` and `down`. src/rejection.stet has the other codes.
 
 ## How pieces are chosen
-A piece that was sent is *awaited* until a receipt from that trip or a later one names its book, or 60 days pass (`--patience-days`). The card is filled in this order:
+A piece that was sent is *awaited* until a receipt from that trip or a later one names its book, 60 days pass (`--patience-days`), or 100 more trips are loaded. If no receipt has come by then, it's *overdue*. The card is filled in this order:
 1. Up to about half goes to the requests that have waited longest, if two visits in a row have left them unfinished.
 2. Whole books, starting with those that take the fewest bytes for each village that gets to finish one. Awaited pieces are assumed to be there.
 3. Other missing pieces, starting with those that the most villages want. Those whose receipt is merely overdue come last.
@@ -92,11 +92,11 @@ This is greedy, so another load could sometimes finish more books.
 
 **Of every change to the saved data,** and checked again at run time: a receipt gives way only to a newer one, and none is from a trip that's still to come. No book is cut again, and no book or village is removed. No trip's number is used twice, and a trip keeps its list, date and missed stops until 100 more have been loaded.
 
-The proofs begin at a parsed request, and end before the reply is written as text. They don't rule out a panic or a request that never ends, and they assume that the store and the token check work as documented.
+The proofs begin at a parsed request, and end before the reply is written as text. They don't rule out a panic, a request that never ends or a change that the store can't save, and they assume that the store and the token check work as documented. They take a reader's word for which village wrote a receipt, and when. They don't say that a request ever gets its turn.
 
 ## What's only tested
 - Reading requests, writing replies, and passing each request, the time and the patience to the proved functions.
 - What BOOK, VILLAGE, WANT and CANCEL record, a receipt that names a book twice, and that the store discards a change that's refused partway.
-- The rest of the order of choice, including how long a request has waited and which pieces are overdue. The planner is compared with a plain one on random requests, and through whole seasons of lost pieces, missed stops and late receipts.
+- The rest of the order of choice, including how long a request has waited, which pieces are overdue, and that both outlast the kept trips. The planner is compared with a plain one on random requests, and through whole seasons of lost pieces, missed stops and late receipts.
 - That each kind of change survives a crash or a power cut once it's acknowledged, is made whole or not at all, and can be sent again. Other tests have several readers call at once.
 - The quotas, at which test/largest.py runs the built server.
