@@ -344,3 +344,102 @@ test "a silent village gets the rest of a book before its start again, however m
   library.now += day * 60
   expect library.ask("PLAN 150 gloria").has("DROP gloria atlas 3-4 unfinished")
 }
+
+// ## Visits whose pieces were all lost
+
+// Alto wants the atlas and Bajo the biology book, and each has 20 pieces.
+fn two_schools() -> Library {
+  var library = Library {}
+  library.tell(["BOOK atlas 2000 100", "BOOK bio 2000 100", "VILLAGE alto", "VILLAGE bajo"])
+  library.tell(["WANT alto atlas", "WANT bajo bio"])
+  library
+}
+
+// What a list says to load, by title, as in "atlas 4-5, bio 0-1".
+fn carried(list: [Text]) -> Text {
+  lines = list.filter(line => line.starts_with("CARRY "))
+  lines.map(line => line.words().list()[1..3].join(" ")).sorted().join(", ")
+}
+
+fn Library.next_card(edit self) -> Text { carried(@ask("PLAN 400 alto bajo")) }
+
+fn after_two_trips(lines: [Str]) -> Library {
+  var library = two_schools()
+  expect carried(library.ask("LOAD 1 400 alto bajo")) == "atlas 0-3"
+  expect carried(library.ask("LOAD 2 400 alto bajo")) == "atlas 4-7"
+  library.tell(lines)
+  library
+}
+
+test "one school's full disk doesn't keep another school's book off the card" {
+  var library = two_schools(), lists = List<List<Text>>()
+  for trip in 1..=5 {
+    lists.push(library.ask("LOAD {trip} 1000 alto bajo"))
+    library.tell(["RECEIPT alto {trip} {trip} atlas:none"])
+    if trip == 3 { library.tell(["RECEIPT bajo 3 1 bio:0-4"]) }
+    if trip == 4 { library.tell(["RECEIPT bajo 4 2 bio:0-9"]) }
+  }
+
+  expect lists.map(list => carried(list))
+    == ["atlas 0-9", "atlas 0-9", "atlas 0-4, bio 0-4", "atlas 0-4, bio 5-9", "bio 10-19"]
+  expect lists[4].has("DROP alto atlas none unfinished")
+  expect lists[4].has("DROP bajo bio 10-19 finishes")
+}
+
+test "a visit counts toward a wait if it's unanswered, or if even one piece was kept" {
+  var library = after_two_trips([])
+  expect library.next_card() == "atlas 8-11"
+  library.tell(["RECEIPT alto 2 1 atlas:0-4"])
+  expect library.next_card() == "atlas 5-8"
+}
+
+test "a visit whose pieces were all lost ends a wait, and one that left no piece doesn't" {
+  var library = after_two_trips(["RECEIPT alto 2 1 atlas:0-3", "RECEIPT bajo 2 1 bio:none"])
+  expect library.next_card() == "atlas 4-5, bio 0-1"
+  expect library.ask("STATUS alto") == ["WANTS atlas confirmed 0-3 awaited none missing 4-19"]
+}
+
+test "a repaired school gets its place back, and a stale receipt doesn't take it away" {
+  var library = after_two_trips(["RECEIPT alto 2 1 atlas:0-3", "RECEIPT bajo 2 1 bio:none"])
+  library.tell(["RECEIPT alto 2 2 atlas:0-7"])
+  expect library.next_card() == "atlas 8-11"
+  expect library.ask("RECEIPT alto 2 1 atlas:0-3") == ["BOOK atlas stale"]
+  expect library.next_card() == "atlas 8-11"
+}
+
+test "a wait starts again after the lost visit" {
+  var library = after_two_trips(["RECEIPT alto 1 1 atlas:none"])
+  expect library.next_card() == "atlas 0-1, bio 0-1"
+}
+
+test "a later trip's receipt shows that a visit was lost, until MISSED says that it never was" {
+  var library = after_two_trips([])
+  expect carried(library.ask("LOAD 3 400 alto bajo")) == "atlas 8-11"
+  library.tell(["RECEIPT alto 3 1 atlas:0-3,8-11"])
+  expect library.next_card() == "atlas 4-5, bio 0-1"
+  library.tell(["MISSED 2 alto", "MISSED 2 bajo"])
+  expect library.next_card() == "atlas 4-7"
+}
+
+test "a lost visit doesn't end the wait for the village's other books" {
+  var library = two_schools()
+  library.tell(["WANT alto bio", "LOAD 1 400 alto", "LOAD 2 400 alto"])
+  library.tell(["RECEIPT alto 2 1 atlas:none bio:none"])
+  expect library.next_card() == "bio 0-3"
+}
+
+test "a lost visit doesn't end another village's wait for the same book" {
+  var library = two_schools()
+  library.tell(["CANCEL bajo bio", "WANT bajo atlas", "WANT bajo bio"])
+  library.tell(["LOAD 1 400 alto bajo", "LOAD 2 400 alto bajo"])
+  library.tell(["RECEIPT alto 2 1 atlas:none", "RECEIPT bajo 2 1 atlas:0-7 bio:none"])
+  expect library.next_card() == "atlas 8-11"
+}
+
+test "a lost visit ends a wait only while its trip is among the last 100" {
+  var library = after_two_trips(["RECEIPT alto 2 1 atlas:0-3"])
+  library.ride_elsewhere(3, 99)
+  expect library.next_card() == "atlas 4-5, bio 0-1"
+  library.ride_elsewhere(102, 1)
+  expect library.next_card() == "atlas 4-7"
+}

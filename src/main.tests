@@ -127,6 +127,32 @@ test "what a trip delivered is still known after it's no longer kept, and after 
   })
 }
 
+test "a wait that a lost visit ended is still ended after a power cut" {
+  with_server(() => {
+    for request in [
+      "BOOK atlas 2000 100",
+      "BOOK bio 2000 100",
+      "VILLAGE alto",
+      "VILLAGE bajo",
+      "WANT alto atlas",
+      "WANT bajo bio",
+      "LOAD 1 400 alto bajo",
+      "LOAD 2 400 alto bajo",
+      "RECEIPT alto 2 1 atlas:0-3",
+      "RECEIPT bajo 2 1 bio:none",
+    ] {
+      expect send("reader", request).starts_with("OK ")
+    }
+
+    plan = send("reader", "PLAN 400 alto bajo")
+    expect plan.contains("CARRY bio 0-1 200\nCARRY atlas 4-5 200\n")
+    power_loss()
+    start([])
+    sign_in("again")
+    expect send("again", "PLAN 400 alto bajo") == plan
+  })
+}
+
 test "a receipt that's refused partway changes nothing" {
   with_a_request(() => {
     expect send("reader", "RECEIPT gloria 0 1 atlas:0 atls:0").starts_with("ERR unknown_book ")
