@@ -39,6 +39,26 @@ pub spec fn Visit.brought(self, title: Name, piece: Int) -> Bool {
   @drops.get(title) is some(drop) and drop.pieces.has(piece)
 }
 
+// Whether the visit left a piece of the book, and a receipt from then or later lists none of them.
+spec fn Visit.was_all_lost(self, title: Name, newest: Holding?) -> Bool {
+  holding = newest else return false
+  left_any = any piece: Int { @brought(title, piece) }
+  kept_any = any piece: Int { @brought(title, piece) and holding.pieces.has(piece) }
+  left_any and @trip <= holding.stamp.trip and not kept_any
+}
+
+spec fn Visit.ends_wait(self, title: Name, newest: Holding?) -> Bool {
+  @drops.get(title)?.outlook != :unfinished or @was_all_lost(title, newest)
+}
+
+// Whether `wait` counts the visits since the last that ended it, or else adds them all to `before`.
+spec fn is_wait(wait: Int, before: Int, visits: [Visit], title: Name, newest: Holding?) -> Bool {
+  start = visits.size - wait
+  is_unbroken = every at, visit in visits { at < start or not visit.ends_wait(title, newest) }
+  follows_end = visits.get(start - 1) is some(visit) and visit.ends_wait(title, newest)
+  is_unbroken and (follows_end or wait == before + visits.size)
+}
+
 // A receipt from that trip or a later one settles a delivery: what isn't listed was lost.
 fn is_settled_by(newest: Holding?, trip: Int) -> Bool {
   newest is some(holding) and holding.stamp.trip >= trip
@@ -71,6 +91,9 @@ pub fn Need.new(
       })
   }
 
+  // **A visit whose pieces were all lost ends the wait,** since the school has had its turn.
+  claim is_wait(result.trips_waited, past.trips_waited, visits, title, newest)
+
   confirmed = newest?.pieces else BitSet()
   var need = Need { title, book, confirmed, trips_waited: past.trips_waited }
   for delivery in past.deliveries {
@@ -83,6 +106,8 @@ pub fn Need.new(
         earlier.brought(title, piece) and is_open(earlier.trip, earlier.loaded_at, newest, timing)
       }
     }
+
+    invariant is_wait(need.trips_waited, past.trips_waited, visits[..at], title, newest)
 
     need.trips_waited = wait_after(need.trips_waited, visit.drops.get(title)?.outlook)
     drop = visit.drops.get(title) else continue

@@ -16,6 +16,7 @@ type Place = (Text, Text)  // a village and a title
 data Note { place: Place, trip: Int, serial: Int, pieces: Set<Int> }
 type Receipt = List<Note>  // with a note for each book that it names
 data Sent { place: Place, piece: Int, trip: Int, at: Moment }
+data Call { place: Place, trip: Int, is_unfinished: Bool }  // one for each book at each visit
 
 type World {
   library: Library = Library {},
@@ -23,7 +24,7 @@ type World {
   wanted: List<Place> = [],
   shelves: Map<Place, Set<Int>> = Map(),  // what the schools really have
   last_visit: Map<Text, Int> = Map(),
-  waits: Map<Place, Int> = Map(),  // how many visits in a row have left the book unfinished
+  calls: List<Call> = [],
   written: List<Receipt> = [],
   arrived: List<Note> = [],
   sent: List<Sent> = [],
@@ -65,11 +66,30 @@ fn World.standing(self, place: Place, piece: Int) -> Standing {
   if was_sent { :overdue } else { :absent }
 }
 
+fn World.was_all_lost(self, call: Call) -> Bool {
+  note = @newest(call.place) else return false
+  left = @sent.filter(sent => sent.trip == call.trip and sent.place == call.place)
+  not left.is_empty()
+    and note.trip >= call.trip
+    and not left.any(sent => note.pieces.has(sent.piece))
+}
+
+fn World.visits_waited(self, place: Place) -> Int {
+  var count = 0
+  for call in @calls.filter(each => each.place == place).reversed() {
+    is_kept = call.trip > @trip - 100
+    if not call.is_unfinished or (is_kept and @was_all_lost(call)) { break }
+    count += 1
+  }
+
+  count
+}
+
 fn World.wishes_of(self, village: Text) -> List<Wish> {
   @wanted.filter(place => place.0 == village).map(place => {
     (title, sizes) = catalog.first_where(book => book.0 == place.1) else panic("no such book")
     standings = List.filled_by(sizes.size, n => @standing(place, n))
-    Wish { title, sizes, standings, visits_waited: @waits.get(place) else 0 }
+    Wish { title, sizes, standings, visits_waited: @visits_waited(place) }
   })
 }
 
@@ -195,9 +215,12 @@ fn World.ride(edit self, capacity: Int, route: [Text], is_unlucky: fn() -> Bool)
     }
 
     for (title, _) in catalog {
-      edit wait = @waits.get_or_insert((village, title), 0)
       outlook = words_of(list, "DROP {village} {title} ").map(words => words[4])
-      wait = if outlook == "unfinished" { wait + 1 } else { 0 }
+      @calls.push(Call {
+        place: (village, title),
+        trip: @trip,
+        is_unfinished: outlook == "unfinished",
+      })
     }
 
     @last_visit[village] = @trip

@@ -1,0 +1,62 @@
+// Schools whose disks are full share a route with one that keeps all it's given. This knows nothing
+// of waits or the order of choice, and only asks that the sound school gets its books.
+import bitset { BitSet }
+import random
+import ./helpers { Library }
+import ./pieces
+
+// Each receipt takes `delay` more trips to come home.
+data School { name: Text, is_full: Bool, delay: Int, shelf: Map<Text, BitSet> = Map() }
+
+// A receipt, and the trip after which it comes home.
+data Letter { due: Int, line: Text }
+
+// Copies the school's drops from a list, if there's room, and returns its receipt.
+fn School.visit(edit self, trip: Int, list: [Text]) -> Letter {
+  for line in list {
+    ["DROP", village, title, left, _] = line.words().list() else continue
+    if village != @name or @is_full { continue }
+    edit held = @shelf.get(title) else panic("the school didn't ask for it")
+    held.add_all(pieces.parse(left) else panic("not a list of pieces"))
+  }
+
+  holdings = @shelf.map((title, held) => "{title}:{pieces.format(held)}")
+  Letter { due: trip + @delay, line: "RECEIPT {@name} {trip} 1 {holdings.join(" ")}" }
+}
+
+test "schools that keep nothing can't keep another school's books off the card" (seed: u64) {
+  var library = Library {}, rng = random.new(seed)
+  piece_counts = List.filled_by(5, _ => 1 + rng.below(8))
+  for n, count in piece_counts { library.tell(["BOOK book-{n} {count * 100} 100"]) }
+
+  var schools = List.filled_by(2 + rng.below(3), n => {
+    School { name: "school-{n}", is_full: n > 0, delay: rng.below(4) }
+  })
+
+  rng.shuffle(edit schools)
+  for edit school in schools {
+    library.tell(["VILLAGE {school.name}"])
+    for _ in 0..=rng.below(2) {
+      title = "book-{rng.below(piece_counts.size)}"
+      library.tell(["WANT {school.name} {title}"])
+      school.shelf[title] = BitSet()
+    }
+  }
+
+  capacity = 100 + rng.below(500)
+  route = schools.map(school => school.name).join(" ")
+  var post = List<Letter>()
+  for trip in 1..=100 {
+    list = library.ask("LOAD {trip} {capacity} {route}")
+    for edit school in schools { post.push(school.visit(trip, list)) }
+    for letter in post.filter(each => each.due == trip) { library.tell([letter.line]) }
+
+    // A list leaves out the books that a stop has confirmed in full.
+    if not list.any(line => line.starts_with("DROP school-0 ")) { break }
+  }
+
+  sound = schools.first_where(school => not school.is_full) else panic("every disk is full")
+  for n, count in piece_counts {
+    if sound.shelf.get("book-{n}") is some(held) { expect held.count() == count }
+  }
+}
