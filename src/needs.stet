@@ -23,7 +23,7 @@ pub data Need {
   confirmed: BitSet,           // on the village's newest receipt
   awaited: BitSet = BitSet(),  // sent since that receipt, and probably there
   overdue: BitSet = BitSet(),  // sent since that receipt, but too long ago to count on
-  trips_waited: Size = 0,      // how many visits in a row have left the book unfinished
+  trips_waited: Size = 0,      // visits in a row that left it unfinished, and weren't all lost
 }
 
 // Whether a trip is still waited for: there's no receipt from it or a later one, and its date is
@@ -111,8 +111,10 @@ pub fn Need.new(
 
     need.trips_waited = wait_after(need.trips_waited, visit.drops.get(title)?.outlook)
     drop = visit.drops.get(title) else continue
-    if is_settled_by(newest, visit.trip) { continue }
-    if visit.is_overdue(timing) {
+    if is_settled_by(newest, visit.trip) {
+      is_all_lost = not drop.pieces.is_empty() and not drop.pieces.has_any(need.confirmed)
+      if is_all_lost { need.trips_waited = 0 }
+    } else if visit.is_overdue(timing) {
       need.overdue.add_all(drop.pieces)
     } else {
       need.awaited.add_all(drop.pieces)

@@ -9,6 +9,7 @@ pub data Delivery { trip: Int, pieces: BitSet }
 pub data Past { trips_waited: Size = 0, deliveries: List<Delivery> = [] }
 
 // Visits have to be added oldest first. `drop` is none if the village didn't lack the book then.
+// Only kept trips are judged by their receipts, so here a visit counts even if it was all lost.
 pub fn Past.add_visit(edit self, trip: Int, drop: Drop?) {
   @trips_waited = needs.wait_after(@trips_waited, drop?.outlook)
   sent = drop?.pieces else return
