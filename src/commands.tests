@@ -443,3 +443,32 @@ test "a lost visit ends a wait only while its trip is among the last 100" {
   library.ride_elsewhere(102, 1)
   expect library.next_card() == "atlas 4-7"
 }
+
+// ## Receipts whose numbers are wrong
+
+test "a school whose serial starts again is misheard, until the next visit's receipt" {
+  var library = after_first_trip()
+  library.tell(["RECEIPT gloria 1 7 atlas:0-1"])
+  expect library.ask("RECEIPT gloria {each(0, 1)} 1 atlas:none") == ["BOOK atlas stale"]
+  expect library.ask("RECEIPT gloria 1 7 atlas:none") fails :receipt_differs
+  expect library.confirmed("gloria") == ["0-1"]
+
+  // This one was written before the serial started again.
+  expect library.ask("RECEIPT gloria 1 8 atlas:0-2") == ["BOOK atlas recorded"]
+  expect library.confirmed("gloria") == ["0-2"]
+
+  library.tell(["LOAD 2 150 gloria", "RECEIPT gloria 2 2 atlas:3-4"])
+  expect library.ask("STATUS gloria") == ["WANTS atlas confirmed 3-4 awaited none missing 0-2"]
+}
+
+test "a receipt that names too high a trip hides true ones, until the next visit's receipt" {
+  var library = after_two_trips(["LOAD 3 400 bajo"])
+  expect library.ask("RECEIPT alto 3 1 atlas:0-3") == ["BOOK atlas recorded"]
+  expect library.ask("RECEIPT alto 2 2 atlas:0-7") == ["BOOK atlas stale"]
+  expect library.ask("STATUS alto") == ["WANTS atlas confirmed 0-3 awaited none missing 4-19"]
+  expect library.next_card() == "atlas 4-5, bio 4-5"
+
+  library.tell(["LOAD 4 400 alto", "RECEIPT alto 4 3 atlas:0-7"])
+  expect library.ask("STATUS alto") == ["WANTS atlas confirmed 0-7 awaited none missing 8-19"]
+  expect library.next_card() == "atlas 8-11"
+}
