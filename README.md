@@ -64,6 +64,11 @@ A **receipt** is written at the school, after copying. It lists *all* the pieces
 
 A refused request changes nothing. After `ERR down` or no reply it may have been saved, so send it again. That's safe, except that a WANT or CANCEL can undo the opposite request if another reader made it meanwhile. The server closes the connection after `denied`, `busy`, `too_long`, `unknown_command` and `down`. src/rejection.stet has the other codes.
 
+### When a receipt's numbers are wrong
+The server can't tell these two mistakes from true receipts. In both, the receipt from the school's next visit puts things right for each book that it names, since its trip is higher.
+- **A school's serial starts again between two visits,** or a wiped school reports trip 0. You'll see its new receipts answered `stale`, or `ERR receipt_differs` if one has the same numbers as the receipt on record and other pieces. STATUS still shows what the school had before, so pieces that it has lost aren't sent. An old receipt that arrives late can even be `recorded` in place of a new one.
+- **A receipt names too high a trip.** If that trip hasn't been loaded, you'll see `ERR unknown_trip`, and can correct it. Otherwise it's `recorded`, and the school's true receipts are `stale`. Pieces sent up to that trip that it doesn't list show as `missing` and are carried again, and the school may lose its place in line. A card that was loaded before the trip that it names doesn't count as the next visit.
+
 ## How pieces are chosen
 A piece that was sent is *awaited* until a receipt from that trip or a later one names its book, 60 days pass (`--patience-days`), or 100 more trips are loaded. If no receipt has come by then, it's *overdue*. The card is filled in this order:
 1. Up to about half goes to the requests that have waited longest, if two visits in a row have left them unfinished.
@@ -72,6 +77,10 @@ A piece that was sent is *awaited* until a receipt from that trip or a later one
 4. Awaited pieces, in case they were lost.
 
 This is greedy, so another load could sometimes finish more books.
+
+A visit whose pieces of a book were **all lost** ends that request's wait, so a school with a full disk goes to the back of the line. That's when the DROP had at least one piece, and the village's newest receipt for the book is from that trip or a later one and lists none of them. The wait starts again with the next visit, and the lost pieces are sent in the usual order. If a newer receipt lists one of them after all, the visit counts again. Other books and other villages keep their waits.
+
+**Only visits among the last 100 trips are judged so.** An older one counts toward the wait even if it was all lost. So a school that keeps nothing can still hold the card if its receipts take 100 trips to come, if it's visited less than once in 100 trips, or if it wants more large books than it has visits in that time. CANCEL its requests until it's repaired.
 
 ## What's proved
 **Of every plan that PLAN or LOAD makes:**
@@ -82,6 +91,8 @@ This is greedy, so another load could sometimes finish more books.
 - An unconfirmed piece is awaited exactly when a kept trip had it for that village, didn't miss the village, is dated within the patience of now, and has no receipt for that book from it or a later trip. That goes for STATUS too.
 
 **Of the planner,** given the route's requests: some stop lacks each piece that it loads, and awaited pieces get only the room in which no missing piece fits.
+
+**Of a request's wait,** given its kept visits in order, its newest receipt and its wait before those visits: it's exactly the number of visits in a row, up to the latest, that left the book unfinished and weren't all lost.
 
 **Of commands:**
 - What a village has confirmed of a book changes only by a RECEIPT from that village, with a newer trip and serial, and then to just what that receipt lists for the book.
@@ -97,6 +108,7 @@ The proofs begin at a parsed request, and end before the reply is written as tex
 ## What's only tested
 - Reading requests, writing replies, and passing each request, the time and the patience to the proved functions.
 - What BOOK, VILLAGE, WANT and CANCEL record, a receipt that names a book twice, and that the store discards a change that's refused partway.
-- The rest of the order of choice, including how long a request has waited, which pieces are overdue, and that both outlast the kept trips. The planner is compared with a plain one on random requests, and through whole seasons of lost pieces, missed stops and late receipts.
+- The rest of the order of choice, including what a wait is counted from, which pieces are overdue, and that both outlast the kept trips. The planner is compared with a plain one on random requests, and through whole seasons of lost pieces, missed stops and late receipts.
+- That schools that keep nothing don't keep another school's books off the card, on random routes of up to 100 trips.
 - That each kind of change survives a crash or a power cut once it's acknowledged, is made whole or not at all, and can be sent again. Other tests have several readers call at once.
 - The quotas, at which test/largest.py runs the built server.
