@@ -1,7 +1,7 @@
 # Notes
 
 ## Open question
-- **Should a lost visit go on ending a wait once its trip is no longer kept?** The owner said no, and the program does so. But rule 7 then fails if the full school wants a few more large books than it has visits in 100 trips. With 12 books and a visit every tenth trip, the other school got nothing in 1,200 trips. The alternative is to judge a visit one last time as its trip is dropped.
+- **Should a school be held if it keeps each visit's pieces only until the next visit?** A computer that's wiped at every restart does that. Its latest visit is never all lost, so by the ticket's rule it isn't held, and the program follows that. But if its dated book is twice the card or more, it then takes every card until the date is removed. The alternative is to hold a request whose receipt takes back as much as it adds.
 
 ## Rules that must always hold
 1. The load never exceeds the card.
@@ -9,13 +9,18 @@
 3. A piece counts as delivered only on that village's receipt.
 4. An old receipt that arrives late never undoes newer knowledge.
 5. A school is promised a whole book only if every piece is on its receipt or on the card.
-6. Nothing that the server answered OK is lost in a power cut, and sending it again does no harm, unless it's a WANT or CANCEL that another reader has reversed.
-7. A school that keeps nothing can't keep another school's book off the card forever, within README.md's limit of 100 trips.
+6. Nothing that the server answered OK is lost in a power cut, and sending it again does no harm, unless it's a WANT, CANCEL or DUE that another reader has since overruled.
+7. A school that keeps nothing, and says so before its trips are dropped, can't keep another school's book off the card forever, with dates or without.
 8. Where no piece is ever lost, the rule on lost visits changes no list.
+9. A dated request that isn't held never loses room for a missing piece that isn't overdue to an undated request, or to a later date.
 
 ## Other rules
 - A request stands until it's canceled, even once the book is confirmed. A newer receipt can take pieces back, and they're then sent again.
 - Of a WANT and a CANCEL for the same book, the last to arrive wins, whichever reader sent it.
+- Of two DUEs for the same request, the last to arrive wins too. CANCEL removes the date. A repeated WANT or a confirmed book keeps it, and it still counts toward the quota.
+- A malformed date is refused before the village and the book are looked up. At the quota, a date can still be changed or removed.
+- A date that's removed and set again is a new date, so that lifts a hold too.
+- A visit is judged one last time as its trip is dropped, and no later receipt changes that verdict. Visits that were dropped before the server did so still count toward the wait.
 - A list leaves out the books that a stop has confirmed in full.
 - A book can't be cut another way, or removed. A new edition needs a new title. Villages aren't removed either.
 - A book is accepted even if its pieces are larger than the card, since cards differ. Such a piece is never loaded, and its book stays `unfinished`.
@@ -26,10 +31,10 @@
 - Sending a piece again, even in spare room, starts its wait again.
 - A trip that's dated more than the patience ahead of the clock isn't waited for.
 - A tie goes to the book that's asked for first, by the route's order and then by each village's order of requests, and then to the lower piece. Equal waits are served in that order too.
-- The half of the card that's for long waits takes no overdue pieces. Spare room takes awaited pieces that finish a book first, and then the most wanted.
+- The room that's for long waits takes no overdue pieces. Spare room takes dated requests' awaited pieces first, then those that finish a book, and then the most wanted.
 - A visit at which a book was canceled or complete ends its long wait. A missed visit neither counts toward the wait nor ends it, even if MISSED comes after the receipt. A request that's canceled and made again between two visits keeps its wait.
 - MISSED can't be taken back. At worst, it has pieces carried twice, and miscounts a wait.
 - Only the last 100 trips are kept. An earlier one's unconfirmed pieces are overdue even within the patience, so they may be carried twice. Its receipts still count.
 - Every token may use every command.
-- The quotas are 10,000 books of up to 1,000 pieces, 1,000 villages with up to 1,000 requests each, and 32 stops on a route. A name has at most 64 bytes, a request 64 KiB, and a book or a card 16 TiB. A longer receipt can be split by book into lines with the same trip and serial.
+- The quotas are 10,000 books of up to 1,000 pieces, 1,000 villages with up to 1,000 requests each, 10,000 dated requests in all, and 32 stops on a route. A name has at most 64 bytes, a request 64 KiB, and a book or a card 16 TiB. A longer receipt can be split by book into lines with the same trip and serial.
 - Other readers wait while a route is planned. At the quotas that takes 2 to 4 seconds, and 100 kept trips take up to 1.4 GB of memory. A request that computes for 10 seconds is cut off.
