@@ -1,4 +1,4 @@
-import ./helpers { day, Library }
+import ./helpers { carried, day, Library }
 
 // A library with two books and two villages, after these requests.
 fn library_after(lines: [Str]) -> Library {
@@ -326,11 +326,6 @@ test "a wait ends at a visit when the village didn't lack the book" {
 
 // ## Trips that are no longer kept
 
-fn Library.ride_elsewhere(edit self, first_trip: Int, count: Int) {
-  @tell(["VILLAGE ariguani"])
-  for trip in first_trip..first_trip + count { @tell(["LOAD {trip} 200 ariguani"]) }
-}
-
 test "a wait outlasts the trips that it began on" {
   visits = each(1, 2)
   var library = after_visits(visits)
@@ -353,12 +348,6 @@ fn two_schools() -> Library {
   library.tell(["BOOK atlas 2000 100", "BOOK bio 2000 100", "VILLAGE alto", "VILLAGE bajo"])
   library.tell(["WANT alto atlas", "WANT bajo bio"])
   library
-}
-
-// What a list says to load, by title, as in "atlas 4-5, bio 0-1".
-fn carried(list: [Text]) -> Text {
-  lines = list.filter(line => line.starts_with("CARRY "))
-  lines.map(line => line.words().list()[1..3].join(" ")).sorted().join(", ")
 }
 
 fn Library.next_card(edit self) -> Text { carried(@ask("PLAN 400 alto bajo")) }
@@ -436,12 +425,25 @@ test "a lost visit doesn't end another village's wait for the same book" {
   expect library.next_card() == "atlas 8-11"
 }
 
-test "a lost visit ends a wait only while its trip is among the last 100" {
+test "a lost visit still ends a wait once its trip is dropped" {
   var library = after_two_trips(["RECEIPT alto 2 1 atlas:0-3"])
-  library.ride_elsewhere(3, 99)
+  library.ride_elsewhere(3, each(99, 100))
   expect library.next_card() == "atlas 4-5, bio 0-1"
-  library.ride_elsewhere(102, 1)
-  expect library.next_card() == "atlas 4-7"
+}
+
+test "a receipt changes the verdict on a visit only until its trip is dropped" {
+  trips_since = each(99, 100)
+  is_dropped = trips_since == 100
+
+  var repaired = after_two_trips(["RECEIPT alto 2 1 atlas:0-3"])
+  repaired.ride_elsewhere(3, trips_since)
+  repaired.tell(["RECEIPT alto 2 2 atlas:0-7"])
+  expect repaired.next_card() == if is_dropped { "atlas 8-9, bio 0-1" } else { "atlas 8-11" }
+
+  var unanswered = after_two_trips([])
+  unanswered.ride_elsewhere(3, trips_since)
+  unanswered.tell(["RECEIPT alto 2 1 atlas:0-3"])
+  expect unanswered.next_card() == if is_dropped { "atlas 4-7" } else { "atlas 4-5, bio 0-1" }
 }
 
 // ## Receipts whose numbers are wrong

@@ -60,3 +60,21 @@ test "schools that keep nothing can't keep another school's books off the card" 
     if sound.shelf.get("book-{n}") is some(held) { expect held.count() == count }
   }
 }
+
+test "nor can one that wants more large books than it has visits in 100 trips" {
+  (book_count, trips_per_visit) = each((12, 10), (1, 101))
+  var library = Library {}, lists = List<Text>()
+  library.tell(["VILLAGE alto", "VILLAGE bajo"])
+  titles = List.filled_by(book_count, n => "book-{n}")
+  for title in titles { library.tell(["BOOK {title} 2000 100", "WANT alto {title}"]) }
+  library.tell(["BOOK bio 2000 100", "WANT bajo bio"])
+
+  for visit in 0..book_count + 3 {
+    trip = 1 + visit * trips_per_visit
+    lists += library.ask("LOAD {trip} 100 alto bajo")
+    library.tell(["RECEIPT alto {trip} 1 {titles.map(title => "{title}:none").join(" ")}"])
+    library.ride_elsewhere(trip + 1, trips_per_visit - 1)
+  }
+
+  expect lists.has("CARRY bio 0 100")
+}

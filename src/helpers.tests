@@ -25,3 +25,14 @@ pub fn Library.ask(edit self, line: Str) -> List<Text> {
 pub fn Library.tell(edit self, lines: [Str]) {
   for line in lines { _ = @ask(line) }
 }
+
+pub fn Library.ride_elsewhere(edit self, first_trip: Int, count: Int) {
+  @tell(["VILLAGE ariguani"])
+  for trip in first_trip..first_trip + count { @tell(["LOAD {trip} 200 ariguani"]) }
+}
+
+// What a list says to load, by title, as in "atlas 4-5, bio 0-1".
+pub fn carried(list: [Text]) -> Text {
+  lines = list.filter(line => line.starts_with("CARRY "))
+  lines.map(line => line.words().list()[1..3].join(" ")).sorted().join(", ")
+}

@@ -64,6 +64,12 @@ fn is_settled_by(newest: Holding?, trip: Int) -> Bool {
   newest is some(holding) and holding.stamp.trip >= trip
 }
 
+// Whether the trip left a piece, and a receipt from then or later lists none of those that it left.
+pub fn Drop.is_all_lost(self, trip: Int, newest: Holding?) -> Bool {
+  holding = newest else return false
+  is_settled_by(newest, trip) and not @pieces.is_empty() and not @pieces.has_any(holding.pieces)
+}
+
 // A visit ends a wait unless it leaves the book unfinished. It has no outlook for a book that's
 // complete or isn't wanted.
 pub fn wait_after(trips_waited: Size, outlook: Outlook?) -> Size {
@@ -112,8 +118,7 @@ pub fn Need.new(
     need.trips_waited = wait_after(need.trips_waited, visit.drops.get(title)?.outlook)
     drop = visit.drops.get(title) else continue
     if is_settled_by(newest, visit.trip) {
-      is_all_lost = not drop.pieces.is_empty() and not drop.pieces.has_any(need.confirmed)
-      if is_all_lost { need.trips_waited = 0 }
+      if drop.is_all_lost(visit.trip, newest) { need.trips_waited = 0 }
     } else if visit.is_overdue(timing) {
       need.overdue.add_all(drop.pieces)
     } else {

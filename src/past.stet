@@ -1,6 +1,7 @@
 // What's remembered of one village's request from the trips that are too old to keep.
 import bitset { BitSet }
 import ./needs { Drop }
+import ./receipts { Holding }
 
 // The pieces that were last sent on this trip.
 pub data Delivery { trip: Int, pieces: BitSet }
@@ -9,11 +10,13 @@ pub data Delivery { trip: Int, pieces: BitSet }
 pub data Past { trips_waited: Size = 0, deliveries: List<Delivery> = [] }
 
 // Visits have to be added oldest first. `drop` is none if the village didn't lack the book then.
-// Only kept trips are judged by their receipts, so here a visit counts even if it was all lost.
-pub fn Past.add_visit(edit self, trip: Int, drop: Drop?) {
+// The visit is judged for the last time here, by the village's newest receipt for the book.
+pub fn Past.add_visit(edit self, trip: Int, drop: Drop?, newest: Holding?) {
   @trips_waited = needs.wait_after(@trips_waited, drop?.outlook)
-  sent = drop?.pieces else return
-  for edit delivery in @deliveries { delivery.pieces.remove_all(sent) }
-  @deliveries.push(Delivery { trip, pieces: sent })
+  sent = drop else return
+  if sent.is_all_lost(trip, newest) { @trips_waited = 0 }
+
+  for edit delivery in @deliveries { delivery.pieces.remove_all(sent.pieces) }
+  @deliveries.push(Delivery { trip, pieces: sent.pieces })
   @deliveries.retain(delivery => not delivery.pieces.is_empty())
 }

@@ -16,7 +16,10 @@ type Place = (Text, Text)  // a village and a title
 data Note { place: Place, trip: Int, serial: Int, pieces: Set<Int> }
 type Receipt = List<Note>  // with a note for each book that it names
 data Sent { place: Place, piece: Int, trip: Int, at: Moment }
-data Call { place: Place, trip: Int, is_unfinished: Bool }  // one for each book at each visit
+type Fate = undecided | some_kept | all_lost
+
+// There's one for each book at each visit. It gets its last verdict as its trip is dropped.
+data Call { place: Place, trip: Int, is_unfinished: Bool, last_verdict: Fate? = none }
 
 type World {
   library: Library = Library {},
@@ -66,19 +69,25 @@ fn World.standing(self, place: Place, piece: Int) -> Standing {
   if was_sent { :overdue } else { :absent }
 }
 
-fn World.was_all_lost(self, call: Call) -> Bool {
-  note = @newest(call.place) else return false
+fn World.fate(self, call: Call) -> Fate {
+  if call.last_verdict is some(verdict) { return verdict }
+  note = @newest(call.place) else return :undecided
   left = @sent.filter(sent => sent.trip == call.trip and sent.place == call.place)
-  not left.is_empty()
-    and note.trip >= call.trip
-    and not left.any(sent => note.pieces.has(sent.piece))
+  if left.is_empty() or note.trip < call.trip { return :undecided }
+  if left.any(sent => note.pieces.has(sent.piece)) { :some_kept } else { :all_lost }
+}
+
+fn World.count_trip(edit self) {
+  @trip += 1
+  for at in 0..@calls.size {
+    if @calls[at].trip == @trip - 100 { @calls[at].last_verdict = @fate(@calls[at]) }
+  }
 }
 
 fn World.visits_waited(self, place: Place) -> Int {
   var count = 0
   for call in @calls.filter(each => each.place == place).reversed() {
-    is_kept = call.trip > @trip - 100
-    if not call.is_unfinished or (is_kept and @was_all_lost(call)) { break }
+    if not call.is_unfinished or @fate(call) is :all_lost { break }
     count += 1
   }
 
@@ -201,7 +210,7 @@ fn World.load(edit self, capacity: Int, route: [Text]) -> List<Sent> {
   expect used <= capacity and lines[0] == "CARD {used} of {capacity}"
   expect left_behind.all(size => size > capacity - used)
   check_choice(cargo, capacity, route.flat_map(village => @wishes_of(village)))
-  @trip = trip
+  @count_trip()
   outgoing
 }
 
@@ -234,7 +243,7 @@ fn World.ride(edit self, capacity: Int, route: [Text], is_unlucky: fn() -> Bool)
 // These trips push earlier ones out of the last 100. The model forgets no wait and no delivery.
 fn World.ride_elsewhere(edit self, count: Int) {
   for _ in 0..count {
-    @trip += 1
+    @count_trip()
     @library.tell(["LOAD {@trip} 1 elsewhere"])
   }
 }

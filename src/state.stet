@@ -204,7 +204,7 @@ pub fn State.load(edit self, number: Size, route: Route, timing: Timing) -> Plan
 
   if number != @trips.last + 1 { fail Rejection.not_next_trip }
   plan = @plan(route, timing)
-  @trips.add(Trip { loaded_at: timing.now, plan })
+  @trips.add(Trip { loaded_at: timing.now, plan }, @receipts)
   plan
 }
 

@@ -4,6 +4,7 @@ import ./names { Name }
 import ./needs { Drop, Visit }
 import ./past { Past }
 import ./plans { Plan, Stop }
+import ./receipts { Receipts }
 import ./rejection { Rejection }
 
 const trips_kept = 100
@@ -32,23 +33,23 @@ pub fn Trips.get(self, number: Size) -> Trip {
   @recent.get(number) else fail Rejection.unknown_trip
 }
 
-pub fn Trips.add(edit self, take trip: Trip) {
+pub fn Trips.add(edit self, take trip: Trip, receipts: Receipts) {
   @last += 1
   @recent.insert(@last, trip)
-  @retire(@last - trips_kept)
+  @retire(@last - trips_kept, receipts)
 }
 
 // A trip's list is dropped, but what it did for each request is remembered.
-fn Trips.retire(edit self, number: Int) {
+fn Trips.retire(edit self, number: Int, receipts: Receipts) {
   trip = @recent.get(number) else return
   for stop in trip.plan.stops {
-    if not trip.missed.has(stop.village) { @remember(number, stop) }
+    if not trip.missed.has(stop.village) { @remember(number, stop, receipts) }
   }
 
   @recent.remove(number)
 }
 
-fn Trips.remember(edit self, number: Int, stop: Stop) {
+fn Trips.remember(edit self, number: Int, stop: Stop, receipts: Receipts) {
   // A visit can also end the wait for a book that it has no drop for.
   var titles = Set.of(stop.drops.keys())
   for row in @past.all().under(stop.village) {
@@ -57,7 +58,7 @@ fn Trips.remember(edit self, number: Int, stop: Stop) {
 
   for title in titles {
     var past = @past_of(stop.village, title)
-    past.add_visit(number, stop.drops.get(title))
+    past.add_visit(number, stop.drops.get(title), receipts.holding(stop.village, title))
     @past.put((stop.village, title), past)
   }
 }

@@ -6,7 +6,7 @@ fn trip() -> Trip {
 // Trips 2 to 101 are kept.
 fn is_allowed(change: fn(edit Trips)) -> Bool {
   var before = Trips()
-  for _ in 1..=101 { before.add(trip()) }
+  for _ in 1..=101 { before.add(trip(), Receipts()) }
   var after = copy before
   change(edit after)
   after.keeps_history(before)
@@ -24,7 +24,7 @@ test "the store lets a trip change only by another missed stop" {
 }
 
 test "the store keeps the last 100 trips, and never uses a number twice" {
-  expect is_allowed(after => after.add(trip()))
+  expect is_allowed(after => after.add(trip(), Receipts()))
   expect not is_allowed(after => after.recent.remove(2))
   expect not is_allowed(after => after.recent.put(each(1, 102), trip()))
   expect not is_allowed(after => after.last = 100)
