@@ -57,6 +57,7 @@ pub fn run(edit state: State, command: Command, timing: Timing) -> List<Text> {
     :add_village(village) => state.add_village(village)
     :want(village, title) => state.want(village, title)
     :cancel(village, title) => state.cancel(village, title)
+    :due(village, title, date) => state.set_date(village, title, date)
     :receipt(village, holdings) => return holdings.map(((title, holding)) => {
       "BOOK {title} {state.take_receipt(village, title, holding).name}"
     })

@@ -280,6 +280,12 @@ fn changes() -> List<Change> {
       after: ok([poems_sent]),
     },
     Change {
+      request: "DUE plato poems 2027-02-01",
+      probe: "STATUS plato",
+      before: plato,
+      after: ok(["{poems_sent} due 2027-02-01"]),
+    },
+    Change {
       request: "RECEIPT gloria 1 1 atlas:0 poems:none",
       probe: "STATUS gloria",
       before: gloria,

@@ -2,6 +2,7 @@
 import bitset { BitSet }
 import ./books { Book }
 import ./card { Card }
+import ./dates { Due, DueDate }
 import ./names { Name }
 import ./past { Past }
 import ./receipts { Holding }
@@ -24,6 +25,7 @@ pub data Need {
   awaited: BitSet = BitSet(),  // sent since that receipt, and probably there
   overdue: BitSet = BitSet(),  // sent since that receipt, but too long ago to count on
   trips_waited: Size = 0,      // visits in a row that left it unfinished, and weren't all lost
+  due: DueDate? = none,
 }
 
 // Whether a trip is still waited for: there's no receipt from it or a later one, and its date is
@@ -80,6 +82,7 @@ pub fn wait_after(trips_waited: Size, outlook: Outlook?) -> Size {
 pub fn Need.new(
   title: Name,
   book: Book,
+  due: Due?,
   newest: Holding?,
   past: Past,
   visits: [Visit],
@@ -101,7 +104,7 @@ pub fn Need.new(
   claim is_wait(result.trips_waited, past.trips_waited, visits, title, newest)
 
   confirmed = newest?.pieces else BitSet()
-  var need = Need { title, book, confirmed, trips_waited: past.trips_waited }
+  var need = Need { title, book, confirmed, trips_waited: past.trips_waited, due: due?.date }
   for delivery in past.deliveries {
     if not is_settled_by(newest, delivery.trip) { need.overdue.add_all(delivery.pieces) }
   }

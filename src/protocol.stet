@@ -1,5 +1,6 @@
 // Parses a line into a request. README.md lists the commands.
 import ./books { Book, ByteCount }
+import ./dates { DueDate }
 import ./names { Name }
 import ./pieces
 import ./plans { Route }
@@ -16,6 +17,7 @@ pub type Command =
   | add_village(village: Name)
   | want(village: Name, title: Name)
   | cancel(village: Name, title: Name)
+  | due(village: Name, title: Name, date: DueDate?)
   | receipt(village: Name, holdings: List<(Name, Holding)>)
   | load(trip: Size, route: Route)
   | missed(trip: Size, village: Name)
@@ -29,6 +31,8 @@ pub fn parse(line: [u8]) -> Request {
     ["VILLAGE", village] => :command(:add_village(parse_name(village)))
     ["WANT", village, title] => :command(:want(parse_name(village), parse_name(title)))
     ["CANCEL", village, title] => :command(:cancel(parse_name(village), parse_name(title)))
+    ["DUE", village, title, date] =>
+      :command(:due(parse_name(village), parse_name(title), parse_date(date)))
     ["RECEIPT", village, trip, serial, _, ..] => {
       stamp = Stamp { trip: parse_number(trip), serial: parse_number(serial) }
       :command(:receipt(parse_name(village), words[4..].map(word => parse_holding(word, stamp))))
@@ -46,8 +50,8 @@ pub fn parse(line: [u8]) -> Request {
 }
 
 fn is_command(word: Str) -> Bool {
-  word is "BOOK" | "VILLAGE" | "WANT" | "CANCEL" | "RECEIPT" | "LOAD" | "MISSED" | "STATUS" | "PLAN"
-    | "TRIP" | "TRIPS"
+  word is "BOOK" | "VILLAGE" | "WANT" | "CANCEL" | "DUE" | "RECEIPT" | "LOAD" | "MISSED" | "STATUS"
+    | "PLAN" | "TRIP" | "TRIPS"
 }
 
 fn parse_name(word: Str) -> Name { Name.of(word) else fail Rejection.bad_name }
@@ -63,6 +67,11 @@ fn parse_bytes(word: Str) -> ByteCount {
 
 fn parse_book(bytes: Str, piece_bytes: Str) -> Book {
   books.cut(parse_bytes(bytes), parse_bytes(piece_bytes)) else fail Rejection.too_many_pieces
+}
+
+fn parse_date(word: Str) -> DueDate? {
+  if word == "none" { return none }
+  some(dates.parse(word) else fail Rejection.bad_date)
 }
 
 // Reads a word such as "atlas:0-2,4".

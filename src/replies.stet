@@ -23,7 +23,8 @@ pub fn status_line(need: Need) -> Text {
   confirmed = pieces.format(need.confirmed)
   awaited = pieces.format(need.awaited)
   missing = pieces.format(need.missing())
-  "WANTS {need.title} confirmed {confirmed} awaited {awaited} missing {missing}"
+  line = "WANTS {need.title} confirmed {confirmed} awaited {awaited} missing {missing}"
+  if need.due is some(date) { "{line} due {date}" } else { line }
 }
 
 pub fn trip_lines(history: Trips) -> List<Text> {

@@ -5,6 +5,7 @@ import server/saved_state
 import server/store
 import ./books { Book }
 import ./card { Cargo }
+import ./dates { Due, DueDate }
 import ./names { Name }
 import ./needs { Drop, Need, Timing, Visit }
 import ./plans { carries, Plan, Route, Stop }
@@ -15,6 +16,7 @@ import ./trips { Trip, Trips }
 const max_books = 10_000
 const max_villages = 1_000
 const max_wants = 1_000  // for each village
+const max_dues = 10_000
 
 // A request outlasts its delivery, so that a book that's later lost is sent again.
 data Village { wants: List<Name> = [] }
@@ -22,6 +24,7 @@ data Village { wants: List<Name> = [] }
 pub type State {
   books: store.Table<Name, Book> = store.Table(max_rows: max_books),
   villages: store.Table<Name, Village> = store.Table(max_rows: max_villages),
+  dues: store.Table<(Name, Name), Due> = store.Table(max_rows: max_dues),  // by village and title
   pub readonly receipts: Receipts = Receipts(),
   pub readonly trips: Trips = Trips(),
 }
@@ -33,7 +36,7 @@ pub const database = saved_state.Database<State>.new()
 pub State is saved_state.Stored {
   // These are proved for every command, including any that's added later.
   fn rules(before: State, after: State, edit tx: saved_state.Tx) {
-    State { books, villages, receipts, trips } = after
+    State { books, villages, dues: _, receipts, trips } = after
 
     moved_forward = receipts.only_moved_forward(before.receipts)
     kept_receipts = tx.keeps_rule("a receipt gives way only to a newer one", moved_forward)
@@ -98,6 +101,19 @@ pub fn State.cancel(edit self, village: Name, title: Name) {
   wants = @wants(village).filter(wanted => wanted != title)
   if not @books.has(title) { fail Rejection.unknown_book }
   @villages.put(village, Village { wants })
+  @dues.remove((village, title))
+}
+
+// With none, this removes the request's date.
+pub fn State.set_date(edit self, village: Name, title: Name, date: DueDate?) {
+  wants = @wants(village)
+  if not @books.has(title) { fail Rejection.unknown_book }
+  if not wants.has(title) { fail Rejection.not_wanted }
+
+  request = (village, title)
+  new_date = date else return @dues.remove(request)
+  if not @dues.has(request) and @dues.size() >= max_dues { fail Rejection.quota }
+  @dues.put(request, Due { date: new_date })
 }
 
 // ## Receipts
@@ -163,7 +179,8 @@ fn State.need(self, village: Name, title: Name, visits: [Visit], timing: Timing)
   }
 
   newest = @receipts.holding(village, title)
-  Need(title, @book(title), newest, @trips.past_of(village, title), visits, timing)
+  due = @dues.get((village, title))
+  Need(title, @book(title), due, newest, @trips.past_of(village, title), visits, timing)
 }
 
 pub fn State.plan(self, route: Route, timing: Timing) -> Plan {
