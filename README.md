@@ -72,10 +72,11 @@ The server can't tell these two mistakes from true receipts. In both, the receip
 
 ## How pieces are chosen
 A piece that was sent is *awaited* until a receipt from that trip or a later one names its book, 60 days pass (`--patience-days`), or 100 more trips are loaded. If no receipt has come by then, it's *overdue*. The card is filled in this order:
-1. Up to about half goes to the requests that have waited longest, if two visits in a row have left them unfinished.
-2. Whole books, starting with those that take the fewest bytes for each village that gets to finish one. Awaited pieces are assumed to be there.
-3. Other missing pieces, starting with those that the most villages want. Those whose receipt is merely overdue come last.
-4. Awaited pieces, in case they were lost.
+1. Dated requests, earliest date first, whether or not it's past. Each takes its missing pieces that aren't overdue, lowest first, and skips any that doesn't fit. On equal dates, the request with fewer bytes of such pieces goes first.
+2. Up to about half of what's left goes to the requests that have waited longest, if two visits in a row have left them unfinished.
+3. Whole books, starting with those that take the fewest bytes for each village that gets to finish one. Awaited pieces are assumed to be there.
+4. Other missing pieces, starting with those that the most villages want. Those whose receipt is merely overdue come last.
+5. Awaited pieces, in case they were lost, starting with those of dated requests in step 1's order.
 
 This is greedy, so another load could sometimes finish more books.
 

@@ -59,3 +59,65 @@ test "a repeated WANT or a confirmed book keeps its date" {
   expect library.ask("STATUS alto")
     == ["WANTS math confirmed 0-9 awaited none missing none due 2027-02-01"]
 }
+
+// ## Filling the card
+
+fn Library.card_of(edit self, capacity: Int) -> Text { carried(@ask("PLAN {capacity} alto bajo")) }
+
+test "a dated textbook goes before the small books, even if its date is past" {
+  var library = library_after([])
+  library.now += day * 365 * each(0, 60)
+  expect library.card_of(1000) == "bio 0-6, math 0, poems 0-1"
+  library.tell(["DUE alto math 2027-03-01"])
+  expect library.ask("LOAD 1 1000 alto bajo") == [
+    "CARD 1000 of 1000",
+    "CARRY math 0-9 1000",
+    "DROP alto math 0-9 finishes",
+    "DROP bajo bio none unfinished",
+    "DROP bajo poems none unfinished",
+  ]
+  expect library.ask("STATUS alto")
+    == ["WANTS math confirmed none awaited 0-9 missing none due 2027-03-01"]
+}
+
+test "the earlier date goes first, and on equal dates the request with less to send" {
+  var library = library_after(["DUE alto math 2027-02-01", "DUE bajo bio 2027-03-01"])
+  expect library.card_of(1250) == "bio 0-1,6, math 0-9"
+  library.tell(["DUE bajo bio 2027-02-01"])
+  expect library.card_of(1250) == "bio 0-6, math 0-5"
+}
+
+test "the route's order breaks a tie between dates, and then the village's order of requests" {
+  var library = library_after(["RECEIPT alto 0 1 math:0-7", "RECEIPT bajo 0 1 math:2-9"])
+  library.tell(["WANT bajo math", "DUE bajo math 2027-02-01"])
+  library.tell(["DUE bajo poems 2027-02-01", "DUE alto math 2027-02-01"])
+  expect library.card_of(200) == "math 8-9"
+  expect carried(library.ask("PLAN 200 bajo alto")) == "poems 0-1"
+}
+
+test "a dated request's pieces are shared with a village that has no date" {
+  var library = library_after(["WANT bajo math", "DUE alto math 2027-02-01"])
+  list = library.ask("PLAN 1200 alto bajo")
+  expect carried(list) == "math 0-9, poems 0-1"
+  expect list.has("DROP alto math 0-9 finishes") and list.has("DROP bajo math 0-9 finishes")
+}
+
+test "a long wait gets half of what the dates leave" {
+  var library = library_after(["LOAD 1 100 alto", "LOAD 2 100 alto", "DUE bajo bio 2027-02-01"])
+  expect library.card_of(650) == "bio 0-6"
+  expect library.card_of(950) == "bio 0-6, math 2-4"
+  expect library.card_of(1050) == "bio 0-6, math 2-3, poems 0-1"
+}
+
+test "spare room takes a dated request's awaited pieces first" {
+  var library = library_after(["LOAD 1 2000 alto bajo"])
+  expect library.card_of(400) == "math 0-1, poems 0-1"
+  library.tell(["DUE alto math 2027-02-01"])
+  expect library.card_of(400) == "math 0-3"
+}
+
+test "a date doesn't put awaited or overdue pieces before another book's missing ones" {
+  var library = library_after(["DUE alto math 2027-02-01", "LOAD 1 1000 alto"])
+  library.now += day * each(0, 60)
+  expect library.card_of(850) == "bio 0-6, poems 0-1"
+}

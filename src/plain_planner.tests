@@ -4,7 +4,13 @@
 pub type Standing = absent | overdue | awaited | confirmed
 
 // One village's request. `sizes` and `standings` have an item for each piece.
-pub data Wish { title: Text, sizes: List<Int>, standings: List<Standing>, visits_waited: Int }
+pub data Wish {
+  title: Text,
+  sizes: List<Int>,
+  standings: List<Standing>,
+  visits_waited: Int,
+  date: Text?,  // as in 2027-03-01
+}
 
 pub data Piece { title: Text, number: Int, size: Int }
 
@@ -26,10 +32,29 @@ fn Bag.rank(self, title: Str) -> Int {
   @wishes.find_where(wish => wish.title == title) else panic("nobody wants it")
 }
 
+// The dated wishes, in their turns. The bag has to be empty still.
+fn Bag.dated_wishes(self) -> List<Wish> {
+  var turns = List<(Text, Int, Int)>()
+  for at, wish in @wishes {
+    if wish.date is some(date) { turns.push((date, total(@gap(wish, :absent)), at)) }
+  }
+
+  turns.sorted().map(turn => @wishes[turn.2])
+}
+
+fn Bag.serve_dates(edit self, dated: [Wish], standing: Standing) {
+  for wish in dated {
+    for piece in @gap(wish, standing) {
+      if wish.standings[piece.number] == standing and piece.size <= @room() { @pieces.push(piece) }
+    }
+  }
+}
+
 fn Bag.serve_long_waits(edit self) {
+  start = @pieces.size
   for wish in @wishes.sorted_by(each => -each.visits_waited) {
     for piece in @gap(wish, :absent) {
-      is_under_half = 2 * total(@pieces) < @capacity
+      is_under_half = total(@pieces[start..]) < @room()
       if wish.visits_waited >= 2 and is_under_half and piece.size <= @room() { @pieces.push(piece) }
     }
   }
@@ -62,10 +87,13 @@ fn Bag.add_loose_pieces(edit self, urgency: Standing) {
 // The wishes are in the route's order, and then in the order that each village made them.
 pub fn choose(capacity: Int, wishes: [Wish]) -> List<Piece> {
   var bag = Bag { capacity, wishes }
+  dated = bag.dated_wishes()
+  bag.serve_dates(dated, :absent)
   bag.serve_long_waits()
   bag.add_whole_books(:overdue)
   bag.add_loose_pieces(:absent)
   bag.add_loose_pieces(:overdue)
+  bag.serve_dates(dated, :awaited)
   bag.add_whole_books(:awaited)
   bag.add_loose_pieces(:awaited)
   bag.pieces

@@ -2,6 +2,7 @@
 import bitset { BitSet }
 import ./books { Book, ByteCount }
 import ./card { Card }
+import ./dates { DueDate }
 import ./names { Name }
 import ./needs { Need }
 
@@ -34,6 +35,7 @@ pub fn fill_card(capacity: ByteCount, wanted: [Need]) -> Card {
   var load = load_missing(capacity, wanted)
 
   // Spare room costs nothing, so it carries awaited pieces again, in case they were lost.
+  serve_dates(edit load, wanted, need => need.awaited)
   unconfirmed = demands_for(wanted, need => need.unconfirmed())
   finish_books(edit load, unconfirmed)
   add_most_wanted(edit load, unconfirmed)
@@ -55,6 +57,7 @@ fn load_missing(capacity: ByteCount, wanted: [Need]) -> Card {
   }
 
   var load = Card(capacity)
+  serve_dates(edit load, wanted, need => need.surely_missing())
   serve_longest_waits(edit load, wanted)
   prove has_only_wanted_books(wanted, load)
   prove has_only_missing(wanted, load)
@@ -109,22 +112,48 @@ fn demands_for(wanted: [Need], gap_of: fn(Need) -> BitSet) -> List<Demand> {
   demands.values()
 }
 
+// ## Dates
+
+// A dated request's place in line, with the bytes that it has to send and its index in `wanted`.
+data Turn { date: DueDate, bytes: Int, need: Size }
+
+// Each dated request in turn takes those of its pieces that fit.
+fn serve_dates(edit load: Card, wanted: [Need], pieces_of: fn(Need) -> BitSet) {
+  for turn in earliest_first(wanted) {
+    need = wanted[turn.need]
+    for piece in pieces_of(need).iter() { load.add(need.title, need.book, piece) }
+  }
+}
+
+// On equal dates, the request with less to send goes first. In a tie, the earlier request wins.
+fn earliest_first(wanted: [Need]) -> List<Turn> {
+  var turns = List<Turn>()
+  for index, need in wanted {
+    date = need.due else continue
+    turns.push(Turn { date, bytes: need.book.size_of(need.surely_missing()), need: index })
+  }
+
+  turns.sort_by(turn => (turn.date, turn.bytes))
+  turns
+}
+
 // ## Long waits
 
-// Small books would always beat a large one, so the longest waits get the first half of the card.
+// Small books would always beat a large one, so the longest waits get half of the room that's left.
 // The last piece may go past the middle, or one that's larger than half would never get its turn.
 fn serve_longest_waits(edit load: Card, wanted: [Need]) {
-  proved require load.cargo.is_empty()
+  proved require has_only_wanted_books(wanted, load) and has_only_missing(wanted, load)
 
   claim has_only_wanted_books(wanted, load)
   claim has_only_missing(wanted, load)
 
+  used_before = load.used
   waiting = wanted.filter(need => need.trips_waited >= long_wait)
   for need in waiting.sorted_by(each => -each.trips_waited) {
     prove any each in wanted { identical(each, need) }
     for piece in need.surely_missing().iter() {
       prove need.misses(piece)
-      if load.used >= load.room() { return }
+      if load.used - used_before >= load.room() { return }
       load.add(need.title, need.book, piece)
     }
   }

@@ -1,4 +1,5 @@
 import random
+import ./dates
 import ./pieces
 import ./plain_planner { Standing, Wish }
 
@@ -61,6 +62,7 @@ test "the longest wait gets half of the card" {
 fn need_for(wish: Wish) -> Need {
   book = Book { bytes: wish.sizes.sum(), piece_bytes: wish.sizes[0] }
   var made = Need { title: wish.title, book, confirmed: BitSet(), trips_waited: wish.visits_waited }
+  if wish.date is some(date) { made.due = dates.parse(date) }
   for piece, standing in wish.standings {
     match standing {
       :absent => {}
@@ -80,11 +82,15 @@ fn random_wishes(edit rng: random.Rng) -> List<Wish> {
     List.filled(rng.below(6), size) + [1 + rng.below(size)]
   })
 
+  days: List<Text> = ["2026-12-31", "2027-01-30", "2027-02-01"]
+  dated_in_four = rng.below(5)
   List.filled_by(rng.below(9), _ => {
     book = rng.below(catalog.size)
     kinds = [Standing.all[rng.below(4)], Standing.all[rng.below(4)]]
     standings = catalog[book].map(_ => kinds[rng.below(2)])
-    Wish { title: "book-{book}", sizes: catalog[book], standings, visits_waited: rng.below(4) }
+    date: Text? = if rng.below(4) < dated_in_four { days[rng.below(3)] } else { none }
+    visits_waited = rng.below(4)
+    Wish { title: "book-{book}", sizes: catalog[book], standings, visits_waited, date }
   })
 }
 

@@ -12,6 +12,8 @@ const catalog: List<(Text, List<Int>)> = [
   ("tales", [30, 30, 30, 30, 30, 1]),
 ]
 
+const dates: List<Text> = ["2001-01-01", "2027-03-01", "2099-12-31"]
+
 type Place = (Text, Text)  // a village and a title
 data Note { place: Place, trip: Int, serial: Int, pieces: Set<Int> }
 type Receipt = List<Note>  // with a note for each book that it names
@@ -25,6 +27,7 @@ type World {
   library: Library = Library {},
   trip: Int = 0,
   wanted: List<Place> = [],
+  dates: Map<Place, Text> = Map(),
   shelves: Map<Place, Set<Int>> = Map(),  // what the schools really have
   last_visit: Map<Text, Int> = Map(),
   calls: List<Call> = [],
@@ -98,7 +101,7 @@ fn World.wishes_of(self, village: Text) -> List<Wish> {
   @wanted.filter(place => place.0 == village).map(place => {
     (title, sizes) = catalog.first_where(book => book.0 == place.1) else panic("no such book")
     standings = List.filled_by(sizes.size, n => @standing(place, n))
-    Wish { title, sizes, standings, visits_waited: @visits_waited(place) }
+    Wish { title, sizes, standings, visits_waited: @visits_waited(place), date: @dates.get(place) }
   })
 }
 
@@ -155,6 +158,7 @@ fn World.check_status(edit self, village: Text) {
     expect numbers(words[3]) == Set.of(all.filter(n => @is_confirmed(place, n)))
     expect numbers(words[5]) == Set.of(lacking.filter(n => @is_awaited(place, n)))
     expect numbers(words[7]) == Set.of(lacking.filter(n => not @is_awaited(place, n)))
+    expect words[8..].join(" ") == (@dates.get(place).map(date => "due {date}") else "")
   }
 }
 
@@ -248,6 +252,11 @@ fn World.ride_elsewhere(edit self, count: Int) {
   }
 }
 
+fn World.set_date(edit self, place: Place, date: Text?) {
+  @library.tell(["DUE {place.0} {place.1} {date else "none"}"])
+  if date is some(new_date) { @dates[place] = new_date } else { @dates.swap_remove(place) }
+}
+
 fn World.take_random_step(edit self, edit rng: random.Rng) {
   place = (villages[rng.below(3)], catalog[rng.below(3)].0)
   match rng.below(16) {
@@ -258,6 +267,7 @@ fn World.take_random_step(edit self, edit rng: random.Rng) {
     3 => {
       @library.tell(["CANCEL {place.0} {place.1}"])
       @wanted.retain(each => each != place)
+      @dates.swap_remove(place)
     }
     4 => @shelves[place] = Set()
     5..=6 => @library.now += day * 20
@@ -288,8 +298,13 @@ test "every list is right, and once luck turns every school gets its books" (see
   for village in villages { world.library.tell(["VILLAGE {village}"]) }
   world.library.tell(["VILLAGE elsewhere"])
   is_busy = rng.below(2) == 0
+  has_dates = rng.below(3) > 0
   for _ in 0..80 {
     world.take_random_step(edit rng)
+    if has_dates and rng.below(5) == 0 and rng.choice(world.wanted) is some(place) {
+      world.set_date(copy place, dates.get(rng.below(dates.size + 1)))
+    }
+
     if is_busy and rng.below(20) == 0 { world.ride_elsewhere(90 + rng.below(11)) }
   }
 
