@@ -82,7 +82,9 @@ This is greedy, so another load could sometimes finish more books.
 
 A visit whose pieces of a book were **all lost** ends that request's wait, so a school with a full disk goes to the back of the line. That's when the DROP had at least one piece, and the village's newest receipt for the book is from that trip or a later one and lists none of them. The wait starts again with the next visit, and the lost pieces are sent in the usual order. If a newer receipt lists one of them after all, the visit counts again. Other books and other villages keep their waits.
 
-A visit is **judged one last time** as its trip is dropped, when 100 more have been loaded, and that verdict stands. If no receipt has answered it by then, it counts toward the wait even if it was all lost. So a school that keeps nothing can still take every card if its receipts take 100 trips to come. CANCEL its requests until it's repaired.
+A dated request is **held** when the latest visit that left it a piece, and that a receipt has answered, was all lost. Missed visits don't count, nor do trips that were loaded before it got its present date. A held request keeps its date, but is planned as if it had none. A newer receipt can lift the hold, and after a repair you can lift it by changing the date. Sending the same date again changes nothing.
+
+A visit is **judged one last time** as its trip is dropped, when 100 more have been loaded, and that verdict stands for waits and holds alike. If no receipt has answered it by then, it counts toward the wait even if it was all lost, and never decides a hold. So a school that keeps nothing can still take every card if its receipts take 100 trips to come. CANCEL its requests until it's repaired.
 
 ## What's proved
 **Of every plan that PLAN or LOAD makes:**

@@ -121,3 +121,95 @@ test "a date doesn't put awaited or overdue pieces before another book's missing
   library.now += day * each(0, 60)
   expect library.card_of(850) == "bio 0-6, poems 0-1"
 }
+
+// ## A school that loses its pieces
+
+const math_first = "math 0-3"
+const poems_first = "math 0-1, poems 0-1"
+
+// Trip 1 left pieces 0 to 3 of math at Alto.
+fn after_dated_trip(lines: [Str]) -> Library {
+  var library = library_after(["DUE alto math 2027-02-01", "LOAD 1 400 alto bajo"])
+  library.tell(lines)
+  library
+}
+
+fn held_library() -> Library { after_dated_trip(["RECEIPT alto 1 1 math:none"]) }
+
+test "a held request keeps its date, but is planned as if it had none" {
+  var library = held_library()
+  library.tell([each("DUE alto math 2027-02-01", "WANT alto math", "RECEIPT alto 0 9 math:0-3")])
+  expect library.card_of(400) == poems_first
+  expect library.ask("STATUS alto") == ["{math_unsent} due 2027-02-01"]
+}
+
+test "a new date, MISSED or a newer receipt lifts a hold" {
+  (lines, card) = each(
+    ("DUE alto math 2027-02-02", math_first),
+    ("DUE alto math none,DUE alto math 2027-02-01", math_first),
+    ("CANCEL alto math,WANT alto math,DUE alto math 2027-02-01", math_first),
+    ("MISSED 1 alto", math_first),
+    ("RECEIPT alto 1 2 math:0", "math 1-4"),
+  )
+  var library = held_library()
+  for line in lines.split(',') { library.tell([line]) }
+  expect library.card_of(400) == card
+}
+
+test "a trip that was loaded before the date doesn't hold it, whenever its receipt comes" {
+  var library = after_dated_trip(["DUE alto math 2027-02-02", "RECEIPT alto 1 1 math:none"])
+  expect library.card_of(400) == math_first
+}
+
+test "a hold lasts until a later visit has left a piece that the school says it kept" {
+  var library = held_library()
+  library.tell(["LOAD 2 1 alto", "RECEIPT alto 2 2 math:none"])
+  expect library.card_of(400) == poems_first
+
+  // By now it has a long wait, which gets it half of the card.
+  library.tell(["LOAD 3 100 alto"])
+  expect library.card_of(400) == "math 1-2, poems 0-1"
+  library.tell(["RECEIPT alto 3 3 math:0"])
+  expect library.card_of(400) == "math 1-4"
+}
+
+test "a hold is its own request's alone" {
+  var library = held_library()
+  library.tell(["WANT bajo math", "DUE bajo math 2027-03-01"])
+  expect library.card_of(400) == math_first
+}
+
+test "a lost visit that's dropped still ends a wait, and still holds a date" {
+  var library = library_after(["DUE alto math {each("none", "2027-02-01")}"])
+  library.tell(["LOAD 1 100 alto", "LOAD 2 100 alto", "RECEIPT alto 2 1 math:none"])
+  library.ride_elsewhere(3, 100)
+  expect library.card_of(200) == "poems 0-1"
+}
+
+test "once its trip is dropped, no receipt lifts a hold, but a new date or a later visit does" {
+  var library = held_library()
+  library.ride_elsewhere(2, 100)
+  library.tell(["RECEIPT alto 1 2 math:0"])
+  expect library.card_of(200) == "poems 0-1"
+  if each(true, false) {
+    library.tell(["DUE alto math 2027-02-02"])
+    expect library.card_of(200) == "math 1-2"
+  } else {
+    library.tell(["LOAD 102 100 alto", "RECEIPT alto 102 3 math:0-1"])
+    library.ride_elsewhere(103, each(0, 100))
+    expect library.card_of(200) == "math 2-3"
+  }
+}
+
+test "a visit that's dropped unanswered neither makes a hold nor lifts one" {
+  var open = after_dated_trip([])
+  open.ride_elsewhere(2, 100)
+  open.tell(["RECEIPT alto 1 1 math:none"])
+  expect open.card_of(400) == math_first
+
+  var held = held_library()
+  held.tell(["LOAD 2 100 alto"])
+  held.ride_elsewhere(3, 100)
+  held.tell(["RECEIPT alto 2 2 math:0"])
+  expect held.card_of(200) == "poems 0-1"
+}

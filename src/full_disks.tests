@@ -33,12 +33,17 @@ test "schools that keep nothing can't keep another school's books off the card" 
     School { name: "school-{n}", is_full: n > 0, delay: rng.below(4) }
   })
 
+  dated_in_four = each(0, 1 + rng.below(4))
   rng.shuffle(edit schools)
   for edit school in schools {
     library.tell(["VILLAGE {school.name}"])
     for _ in 0..=rng.below(2) {
       title = "book-{rng.below(piece_counts.size)}"
       library.tell(["WANT {school.name} {title}"])
+      if rng.below(4) < dated_in_four {
+        library.tell(["DUE {school.name} {title} 2027-03-0{1 + rng.below(3)}"])
+      }
+
       school.shelf[title] = BitSet()
     }
   }
@@ -63,10 +68,14 @@ test "schools that keep nothing can't keep another school's books off the card" 
 
 test "nor can one that wants more large books than it has visits in 100 trips" {
   (book_count, trips_per_visit) = each((12, 10), (1, 101))
+  date = each("none", "2027-03-01")
   var library = Library {}, lists = List<Text>()
   library.tell(["VILLAGE alto", "VILLAGE bajo"])
   titles = List.filled_by(book_count, n => "book-{n}")
-  for title in titles { library.tell(["BOOK {title} 2000 100", "WANT alto {title}"]) }
+  for title in titles {
+    library.tell(["BOOK {title} 2000 100", "WANT alto {title}", "DUE alto {title} {date}"])
+  }
+
   library.tell(["BOOK bio 2000 100", "WANT bajo bio"])
 
   for visit in 0..book_count + 3 {

@@ -26,6 +26,7 @@ pub data Need {
   overdue: BitSet = BitSet(),  // sent since that receipt, but too long ago to count on
   trips_waited: Size = 0,      // visits in a row that left it unfinished, and weren't all lost
   due: DueDate? = none,
+  is_held: Bool = false,  // It has a date, but the school lost all that it was last left.
 }
 
 // Whether a trip is still waited for: there's no receipt from it or a later one, and its date is
@@ -66,10 +67,25 @@ fn is_settled_by(newest: Holding?, trip: Int) -> Bool {
   newest is some(holding) and holding.stamp.trip >= trip
 }
 
-// Whether the trip left a piece, and a receipt from then or later lists none of those that it left.
-pub fn Drop.is_all_lost(self, trip: Int, newest: Holding?) -> Bool {
-  holding = newest else return false
-  is_settled_by(newest, trip) and not @pieces.is_empty() and not @pieces.has_any(holding.pieces)
+// What a village's newest receipt says of the pieces that one visit left.
+pub type Fate =
+  | undecided  // The visit left no piece, or the receipt is from before it.
+  | some_kept
+  | all_lost
+
+pub fn Drop.fate(self, trip: Int, newest: Holding?) -> Fate {
+  holding = newest else return :undecided
+  if not is_settled_by(newest, trip) or @pieces.is_empty() { return :undecided }
+  if @pieces.has_any(holding.pieces) { :some_kept } else { :all_lost }
+}
+
+// The latest visit with a known fate decides a hold. This returns its trip, if it was all lost.
+pub fn lost_trip_after(lost_trip: Int?, trip: Int, fate: Fate) -> Int? {
+  match fate {
+    :undecided => lost_trip
+    :some_kept => none
+    :all_lost => trip
+  }
 }
 
 // A visit ends a wait unless it leaves the book unfinished. It has no outlook for a book that's
@@ -105,6 +121,7 @@ pub fn Need.new(
 
   confirmed = newest?.pieces else BitSet()
   var need = Need { title, book, confirmed, trips_waited: past.trips_waited, due: due?.date }
+  var lost_trip = past.lost_trip
   for delivery in past.deliveries {
     if not is_settled_by(newest, delivery.trip) { need.overdue.add_all(delivery.pieces) }
   }
@@ -121,7 +138,9 @@ pub fn Need.new(
     need.trips_waited = wait_after(need.trips_waited, visit.drops.get(title)?.outlook)
     drop = visit.drops.get(title) else continue
     if is_settled_by(newest, visit.trip) {
-      if drop.is_all_lost(visit.trip, newest) { need.trips_waited = 0 }
+      fate = drop.fate(visit.trip, newest)
+      if fate is :all_lost { need.trips_waited = 0 }
+      lost_trip = lost_trip_after(lost_trip, visit.trip, fate)
     } else if visit.is_overdue(timing) {
       need.overdue.add_all(drop.pieces)
     } else {
@@ -129,9 +148,15 @@ pub fn Need.new(
     }
   }
 
+  need.is_held = due is some(dated) and lost_trip is some(trip) and trip > dated.last_trip
   need.awaited.remove_all(need.confirmed)
   need.overdue.retain_all(need.missing())
   need
+}
+
+// The date to plan by. A held request keeps its date, but is planned as if it had none.
+pub fn Need.planned_date(self) -> DueDate? {
+  if @is_held { none } else { @due }
 }
 
 pub spec fn Need.lacks(self, piece: Int) -> Bool {

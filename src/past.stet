@@ -6,15 +6,18 @@ import ./receipts { Holding }
 // The pieces that were last sent on this trip.
 pub data Delivery { trip: Int, pieces: BitSet }
 
-// A piece is in one delivery at most, so this stays small however often it's sent.
-pub data Past { trips_waited: Size = 0, deliveries: List<Delivery> = [] }
+// A piece is in one delivery at most, so this stays small however often it's sent. `lost_trip` is
+// the latest visit that left a piece and was answered in time, if it was all lost.
+pub data Past { trips_waited: Size = 0, deliveries: List<Delivery> = [], lost_trip: Int? = none }
 
 // Visits have to be added oldest first. `drop` is none if the village didn't lack the book then.
 // The visit is judged for the last time here, by the village's newest receipt for the book.
 pub fn Past.add_visit(edit self, trip: Int, drop: Drop?, newest: Holding?) {
   @trips_waited = needs.wait_after(@trips_waited, drop?.outlook)
   sent = drop else return
-  if sent.is_all_lost(trip, newest) { @trips_waited = 0 }
+  fate = sent.fate(trip, newest)
+  if fate is :all_lost { @trips_waited = 0 }
+  @lost_trip = needs.lost_trip_after(@lost_trip, trip, fate)
 
   for edit delivery in @deliveries { delivery.pieces.remove_all(sent.pieces) }
   @deliveries.push(Delivery { trip, pieces: sent.pieces })

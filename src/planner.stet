@@ -129,7 +129,7 @@ fn serve_dates(edit load: Card, wanted: [Need], pieces_of: fn(Need) -> BitSet) {
 fn earliest_first(wanted: [Need]) -> List<Turn> {
   var turns = List<Turn>()
   for index, need in wanted {
-    date = need.due else continue
+    date = need.planned_date() else continue
     turns.push(Turn { date, bytes: need.book.size_of(need.surely_missing()), need: index })
   }
 

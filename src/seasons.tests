@@ -28,6 +28,7 @@ type World {
   trip: Int = 0,
   wanted: List<Place> = [],
   dates: Map<Place, Text> = Map(),
+  trips_since_dated: Map<Place, List<Int>> = Map(),
   shelves: Map<Place, Set<Int>> = Map(),  // what the schools really have
   last_visit: Map<Text, Int> = Map(),
   calls: List<Call> = [],
@@ -82,6 +83,7 @@ fn World.fate(self, call: Call) -> Fate {
 
 fn World.count_trip(edit self) {
   @trip += 1
+  for _, edit trips in @trips_since_dated { trips.push(@trip) }
   for at in 0..@calls.size {
     if @calls[at].trip == @trip - 100 { @calls[at].last_verdict = @fate(@calls[at]) }
   }
@@ -97,11 +99,18 @@ fn World.visits_waited(self, place: Place) -> Int {
   count
 }
 
+fn World.is_held(self, place: Place) -> Bool {
+  trips = @trips_since_dated.get(place) else return false
+  calls = @calls.filter(call => call.place == place and trips.has(call.trip))
+  calls.map(call => @fate(call)).last_where(fate => fate is not :undecided) == :all_lost
+}
+
 fn World.wishes_of(self, village: Text) -> List<Wish> {
   @wanted.filter(place => place.0 == village).map(place => {
     (title, sizes) = catalog.first_where(book => book.0 == place.1) else panic("no such book")
     standings = List.filled_by(sizes.size, n => @standing(place, n))
-    Wish { title, sizes, standings, visits_waited: @visits_waited(place), date: @dates.get(place) }
+    date: Text? = if @is_held(place) { none } else { @dates.get(place) }
+    Wish { title, sizes, standings, visits_waited: @visits_waited(place), date }
   })
 }
 
@@ -254,6 +263,7 @@ fn World.ride_elsewhere(edit self, count: Int) {
 
 fn World.set_date(edit self, place: Place, date: Text?) {
   @library.tell(["DUE {place.0} {place.1} {date else "none"}"])
+  if date != @dates.get(place) { @trips_since_dated[place] = [] }
   if date is some(new_date) { @dates[place] = new_date } else { @dates.swap_remove(place) }
 }
 

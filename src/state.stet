@@ -112,8 +112,9 @@ pub fn State.set_date(edit self, village: Name, title: Name, date: DueDate?) {
 
   request = (village, title)
   new_date = date else return @dues.remove(request)
+  if @dues.get(request)?.date == new_date { return }  // A repeated DUE mustn't lift a hold.
   if not @dues.has(request) and @dues.size() >= max_dues { fail Rejection.quota }
-  @dues.put(request, Due { date: new_date })
+  @dues.put(request, Due { date: new_date, last_trip: @trips.last })
 }
 
 // ## Receipts
