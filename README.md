@@ -59,7 +59,7 @@ A request is one line of words. The reply is `OK n` and then n lines, or `ERR co
 | `TRIPS` | Lists `TRIP trip time card-bytes village …`, oldest first. |
 | `TRIP trip` | Gives a trip's list again. |
 
-A **list** has `CARD used of card-bytes`, then `CARRY title pieces bytes` for what to load, and then, in the route's order, `DROP village title pieces outlook` for what to leave at each stop. The outlook is `finishes`, `likely` (if earlier pieces that aren't confirmed did arrive) or `unfinished`.
+A **list** has `CARD used of card-bytes`, then `CARRY title pieces bytes` for what to load, and then, in the route's order, `DROP village title pieces outlook` for what to leave at each stop. The outlook is `finishes`, `likely` (if earlier pieces that aren't confirmed did arrive) or `unfinished`. Last, and in the same order, comes `SHORT village title date bytes` for each dated request that's `unfinished`, held or not. The bytes are those of its missing pieces, overdue ones included, that aren't on the card. A trip's list stays as it was, whatever happens to dates.
 
 A **receipt** is written at the school, after copying. It lists *all* the pieces that the school holds of each book that it names, and should say `title:none` for a wanted book of which it has none. `trip` is the highest-numbered trip whose card the school has seen, or 0, and `serial` goes up with each receipt that the school writes. For each book, the receipt with the highest trip, and then the highest serial, is believed.
 

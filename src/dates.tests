@@ -213,3 +213,41 @@ test "a visit that's dropped unanswered neither makes a hold nor lifts one" {
   held.tell(["RECEIPT alto 2 2 math:0"])
   expect held.card_of(200) == "poems 0-1"
 }
+
+// ## What falls short
+
+test "a list ends with what each dated request still lacks, in the order of the drops" {
+  var library = library_after(["DUE alto math 2027-02-01", "DUE bajo bio 2027-03-01"])
+  expect library.ask("PLAN 1250 alto bajo").last_items(2)
+    == ["DROP bajo poems none unfinished", "SHORT bajo bio 2027-03-01 400"]
+
+  library.tell(["DUE bajo poems 2027-01-01"])
+  expect library.ask("PLAN 100 bajo alto").last_items(4) == [
+    "DROP alto math none unfinished",
+    "SHORT bajo bio 2027-03-01 650",
+    "SHORT bajo poems 2027-01-01 100",
+    "SHORT alto math 2027-02-01 1000",
+  ]
+}
+
+test "a held request is short too" {
+  var library = held_library()
+  expect library.ask("PLAN 400 alto bajo").last() == "SHORT alto math 2027-02-01 800"
+}
+
+test "overdue pieces are short, and awaited ones aren't" {
+  var library = after_dated_trip([])
+  expect library.ask("PLAN 100 alto").last() == "SHORT alto math 2027-02-01 500"
+  expect library.ask("PLAN 600 alto").last() == "DROP alto math 4-9 likely"
+  library.now += day * 60
+  expect library.ask("PLAN 600 alto").last() == "SHORT alto math 2027-02-01 400"
+}
+
+test "a saved list stays as it was, whatever happens to dates" {
+  var library = library_after(["DUE alto math 2027-02-01", "DUE bajo bio 2027-02-01"])
+  list = library.ask("LOAD 1 1250 alto bajo")
+  expect carried(list) == "bio 0-6, math 0-5" and list.last() == "SHORT alto math 2027-02-01 400"
+  library.tell([each("DUE alto math 2027-02-02", "CANCEL alto math", "DUE bajo poems 2027-01-01")])
+  expect library.ask("TRIP 1") == list
+  expect library.ask("LOAD 1 1250 alto bajo") == list
+}

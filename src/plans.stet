@@ -1,6 +1,7 @@
 // A plan for one route: what goes on the card, and what each stop gets from it.
 import ./books { Book, ByteCount }
 import ./card { Card, Cargo }
+import ./dates { DueDate }
 import ./names { Name }
 import ./needs { Drop, Need }
 import ./planner
@@ -9,8 +10,11 @@ pub const max_stops = 32
 
 pub data Route { capacity: ByteCount, villages: List<Name> }
 
+// A dated request that the card leaves unfinished, with the bytes of the missing pieces it lacks.
+pub data Shortfall { title: Name, date: DueDate, bytes: Int }
+
 // A stop has a drop for each book that it wants and hasn't confirmed in full.
-pub data Stop { village: Name, drops: Map<Name, Drop> }
+pub data Stop { village: Name, drops: Map<Name, Drop>, shortfalls: List<Shortfall> = [] }
 
 pub data Plan { capacity: ByteCount, used: Size, cargo: Map<Name, Cargo>, stops: List<Stop> }
   where used <= capacity
@@ -83,6 +87,14 @@ fn drops_for(wanted: [Need], load: Card) -> Map<Name, Drop> {
   drops
 }
 
+fn shortfall_of(need: Need, load: Card) -> Shortfall? {
+  date = try need.due
+  var left_behind = need.missing()
+  left_behind.remove_all(load.pieces_of(need.title))
+  if left_behind.is_empty() { return none }
+  Shortfall { title: need.title, date, bytes: need.book.size_of(left_behind) }
+}
+
 // `wanted` has a list of needs for each village on the route.
 pub fn make(route: Route, wanted: [List<Need>]) -> Plan {
   require wanted.size == route.villages.size
@@ -109,7 +121,8 @@ pub fn make(route: Route, wanted: [List<Need>]) -> Plan {
   load = planner.fill_card(route.capacity, wanted.flat_map(list => list))
   var stops = List<Stop>()
   for index, village in route.villages {
-    stops.push(Stop { village, drops: drops_for(wanted[index], load) })
+    shortfalls = wanted[index].filter_map(need => shortfall_of(need, load))
+    stops.push(Stop { village, drops: drops_for(wanted[index], load), shortfalls })
   }
 
   Plan { capacity: route.capacity, used: load.used, cargo: load.cargo, stops }

@@ -16,6 +16,12 @@ pub fn plan_lines(plan: Plan) -> List<Text> {
     }
   }
 
+  for stop in plan.stops {
+    for short in stop.shortfalls {
+      lines.push("SHORT {stop.village} {short.title} {short.date} {short.bytes}")
+    }
+  }
+
   lines
 }
 

@@ -73,6 +73,12 @@ fn World.standing(self, place: Place, piece: Int) -> Standing {
   if was_sent { :overdue } else { :absent }
 }
 
+fn World.pieces_that_are(self, place: Place, standings: [Standing]) -> List<Piece> {
+  (title, sizes) = catalog.first_where(book => book.0 == place.1) else panic("no such book")
+  all = List.filled_by(sizes.size, number => Piece { title, number, size: sizes[number] })
+  all.filter(piece => standings.has(@standing(place, piece.number)))
+}
+
 fn World.fate(self, call: Call) -> Fate {
   if call.last_verdict is some(verdict) { return verdict }
   note = @newest(call.place) else return :undecided
@@ -186,6 +192,21 @@ fn check_choice(cargo: [Piece], capacity: Int, wishes: [Wish]) {
   expect Set.of(cargo) == Set.of(plain_planner.choose(capacity, wishes))
 }
 
+// The list ends with a SHORT line for each dated request's unfinished DROP, and has no others.
+fn World.check_shortfalls(self, list: [Text], cargo: [Piece]) {
+  var expected = List<Text>()
+  for line in list {
+    ["DROP", village, title, _, "unfinished"] = line.words().list() else continue
+    place: Place = (village, title)
+    date = @dates.get(place) else continue
+    lacking = @pieces_that_are(place, [:absent, :overdue]).filter(piece => not cargo.has(piece))
+    expected.push("SHORT {village} {title} {date} {lacking.sum(piece => piece.size)}")
+  }
+
+  expect list.count(line => line.starts_with("SHORT ")) == expected.size
+  expect list.last_items(expected.size) == expected
+}
+
 // Loads a card, checks the whole list, and returns the pieces that are to be left at the stops.
 fn World.load(edit self, capacity: Int, route: [Text]) -> List<Sent> {
   trip = @trip + 1
@@ -223,6 +244,7 @@ fn World.load(edit self, capacity: Int, route: [Text]) -> List<Sent> {
   expect used <= capacity and lines[0] == "CARD {used} of {capacity}"
   expect left_behind.all(size => size > capacity - used)
   check_choice(cargo, capacity, route.flat_map(village => @wishes_of(village)))
+  @check_shortfalls(lines, cargo)
   @count_trip()
   outgoing
 }
