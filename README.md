@@ -56,6 +56,7 @@ A request is one line of words. The reply is `OK n` and then n lines, or `ERR co
 | `LOAD trip card-bytes village …` | Gives the same list, and records that it's on its way. Trips are numbered 1, 2, 3 and so on. |
 | `MISSED trip village` | Says that the card never got there. |
 | `STATUS village` | Lists `WANTS title confirmed pieces awaited pieces missing pieces`, and then `due date` if the request has one. |
+| `DUES` | Lists `DUE village title date missing-bytes awaited-bytes state` for each dated request that isn't confirmed in full, by date, village and title. The state is `open` or `held`. |
 | `TRIPS` | Lists `TRIP trip time card-bytes village …`, oldest first. |
 | `TRIP trip` | Gives a trip's list again. |
 

@@ -73,6 +73,7 @@ pub fn answer(state: State, query: Query, timing: Timing) -> List<Text> {
     :status(village) => state.needs_of(village, timing).map(replies.status_line)
     :plan(route) => replies.plan_lines(state.plan(route, timing))
     :trip(number) => replies.plan_lines(state.trips.get(number).plan)
+    :dues => state.unmet_dates(timing).map(replies.due_line)
     :trips => replies.trip_lines(state.trips)
   }
 }

@@ -141,6 +141,7 @@ test "a held request keeps its date, but is planned as if it had none" {
   library.tell([each("DUE alto math 2027-02-01", "WANT alto math", "RECEIPT alto 0 9 math:0-3")])
   expect library.card_of(400) == poems_first
   expect library.ask("STATUS alto") == ["{math_unsent} due 2027-02-01"]
+  expect library.ask("DUES") == ["DUE alto math 2027-02-01 1000 0 held"]
 }
 
 test "a new date, MISSED or a newer receipt lifts a hold" {
@@ -154,6 +155,7 @@ test "a new date, MISSED or a newer receipt lifts a hold" {
   var library = held_library()
   for line in lines.split(',') { library.tell([line]) }
   expect library.card_of(400) == card
+  expect library.ask("DUES").map(line => line.ends_with(" open")) == [true]
 }
 
 test "a trip that was loaded before the date doesn't hold it, whenever its receipt comes" {
@@ -180,10 +182,15 @@ test "a hold is its own request's alone" {
 }
 
 test "a lost visit that's dropped still ends a wait, and still holds a date" {
-  var library = library_after(["DUE alto math {each("none", "2027-02-01")}"])
+  is_dated = each(false, true)
+  var library = library_after([])
+  if is_dated { library.tell(["DUE alto math 2027-02-01"]) }
   library.tell(["LOAD 1 100 alto", "LOAD 2 100 alto", "RECEIPT alto 2 1 math:none"])
   library.ride_elsewhere(3, 100)
   expect library.card_of(200) == "poems 0-1"
+  if is_dated {
+    expect library.ask("DUES") == ["DUE alto math 2027-02-01 1000 0 held"]
+  }
 }
 
 test "once its trip is dropped, no receipt lifts a hold, but a new date or a later visit does" {
@@ -250,4 +257,34 @@ test "a saved list stays as it was, whatever happens to dates" {
   library.tell([each("DUE alto math 2027-02-02", "CANCEL alto math", "DUE bajo poems 2027-01-01")])
   expect library.ask("TRIP 1") == list
   expect library.ask("LOAD 1 1250 alto bajo") == list
+}
+
+// ## DUES
+
+test "DUES has a dated request until it's confirmed in full, and again after a loss" {
+  var library = library_after(["DUE alto math 2027-03-01", "LOAD 1 1000 alto bajo"])
+  expect library.ask("DUES") == ["DUE alto math 2027-03-01 0 1000 open"]
+  library.tell(["RECEIPT alto 1 1 math:0-9"])
+  expect library.ask("DUES") == []
+  expect library.ask("STATUS alto")[0].ends_with(" due 2027-03-01")
+  library.tell(["RECEIPT alto 1 2 math:1-9"])
+  expect library.ask("DUES") == ["DUE alto math 2027-03-01 100 0 open"]
+  expect library.ask("DUES alto") fails :bad_arguments
+}
+
+test "DUES is sorted by date, village and title, in byte order" {
+  var library = library_after(["VILLAGE alto-2", "VILLAGE alto2", "WANT bajo math"])
+  library.tell(["WANT alto2 bio", "WANT alto-2 bio", "DUE bajo poems 2026-12-31"])
+  for request in ["bajo math", "alto2 bio", "bajo bio", "alto-2 bio", "alto math"] {
+    library.tell(["DUE {request} 2027-02-01"])
+  }
+
+  expect library.ask("DUES") == [
+    "DUE bajo poems 2026-12-31 200 0 open",
+    "DUE alto math 2027-02-01 1000 0 open",
+    "DUE alto-2 bio 2027-02-01 650 0 open",
+    "DUE alto2 bio 2027-02-01 650 0 open",
+    "DUE bajo bio 2027-02-01 650 0 open",
+    "DUE bajo math 2027-02-01 1000 0 open",
+  ]
 }

@@ -29,6 +29,8 @@ pub data Need {
   is_held: Bool = false,  // It has a date, but the school lost all that it was last left.
 }
 
+pub data DatedNeed { date: DueDate, village: Name, need: Need }
+
 // Whether a trip is still waited for: there's no receipt from it or a later one, and its date is
 // nearer to now than the patience.
 pub spec fn is_open(trip: Int, loaded_at: Moment, newest: Holding?, timing: Timing) -> Bool {

@@ -10,7 +10,7 @@ import ./rejection { Rejection }
 // A query only reads, and a command changes what's saved.
 pub type Request = query(Query) | command(Command)
 
-pub type Query = status(village: Name) | plan(Route) | trip(number: Size) | trips
+pub type Query = status(village: Name) | plan(Route) | trip(number: Size) | trips | dues
 
 pub type Command =
   | add_book(title: Name, book: Book)
@@ -44,6 +44,7 @@ pub fn parse(line: [u8]) -> Request {
     ["PLAN", capacity, _, ..] => :query(:plan(parse_route(capacity, words[2..])))
     ["TRIP", number] => :query(:trip(parse_number(number)))
     ["TRIPS"] => :query(:trips)
+    ["DUES"] => :query(:dues)
     [word, ..] if is_command(word) => fail Rejection.bad_arguments
     else => fail Rejection.unknown_command
   }
@@ -51,7 +52,7 @@ pub fn parse(line: [u8]) -> Request {
 
 fn is_command(word: Str) -> Bool {
   word is "BOOK" | "VILLAGE" | "WANT" | "CANCEL" | "DUE" | "RECEIPT" | "LOAD" | "MISSED" | "STATUS"
-    | "PLAN" | "TRIP" | "TRIPS"
+    | "PLAN" | "TRIP" | "TRIPS" | "DUES"
 }
 
 fn parse_name(word: Str) -> Name { Name.of(word) else fail Rejection.bad_name }

@@ -1,5 +1,5 @@
 // Writes the lines of replies. README.md describes them.
-import ./needs { Need }
+import ./needs { DatedNeed, Need }
 import ./pieces
 import ./plans { Plan }
 import ./trips { Trips }
@@ -31,6 +31,13 @@ pub fn status_line(need: Need) -> Text {
   missing = pieces.format(need.missing())
   line = "WANTS {need.title} confirmed {confirmed} awaited {awaited} missing {missing}"
   if need.due is some(date) { "{line} due {date}" } else { line }
+}
+
+pub fn due_line(dated: DatedNeed) -> Text {
+  DatedNeed { date, village, need } = dated
+  missing = need.book.size_of(need.missing())
+  awaited = need.book.size_of(need.awaited)
+  "DUE {village} {need.title} {date} {missing} {awaited} {if need.is_held { "held" } else { "open" }}"
 }
 
 pub fn trip_lines(history: Trips) -> List<Text> {

@@ -177,6 +177,19 @@ fn World.check_status(edit self, village: Text) {
   }
 }
 
+fn World.check_dues(edit self) {
+  var expected = List<Text>()
+  for (date, place) in @dates.map((place, date) => (date, place)).sorted() {
+    missing = @pieces_that_are(place, [:absent, :overdue]).sum(piece => piece.size)
+    awaited = @pieces_that_are(place, [:awaited]).sum(piece => piece.size)
+    if missing + awaited == 0 { continue }
+    state = if @is_held(place) { "held" } else { "open" }
+    expected.push("DUE {place.0} {place.1} {date} {missing} {awaited} {state}")
+  }
+
+  expect @library.ask("DUES") == expected
+}
+
 fn check_choice(cargo: [Piece], capacity: Int, wishes: [Wish]) {
   var missing = List<Piece>()
   for wish in wishes {
@@ -338,6 +351,7 @@ test "every list is right, and once luck turns every school gets its books" (see
     }
 
     if is_busy and rng.below(20) == 0 { world.ride_elsewhere(90 + rng.below(11)) }
+    world.check_dues()
   }
 
   // Each of these cards has over 100 bytes of the 741, unless it has all that's left.

@@ -7,7 +7,7 @@ import ./books { Book }
 import ./card { Cargo }
 import ./dates { Due, DueDate }
 import ./names { Name }
-import ./needs { Drop, Need, Timing, Visit }
+import ./needs { DatedNeed, Drop, Need, Timing, Visit }
 import ./plans { carries, Plan, Route, Stop }
 import ./receipts { Holding, Receipts, Verdict }
 import ./rejection { Rejection }
@@ -182,6 +182,26 @@ fn State.need(self, village: Name, title: Name, visits: [Visit], timing: Timing)
   newest = @receipts.holding(village, title)
   due = @dues.get((village, title))
   Need(title, @book(title), due, newest, @trips.past_of(village, title), visits, timing)
+}
+
+// The dated requests that aren't confirmed in full, by date, village and title.
+pub fn State.unmet_dates(self, timing: Timing) -> List<DatedNeed> {
+  var unmet = List<DatedNeed>()
+  for village in @villages.keys_in(:all) {
+    dues = @dues.all().under(village).to_list()
+    if dues.is_empty() { continue }
+
+    visits = @trips.visits_to(village)
+    for ((_, title), due) in dues {
+      need = @need(village, title, visits, timing)
+      if not need.unconfirmed().is_empty() {
+        unmet.push(DatedNeed { date: due.date, village, need })
+      }
+    }
+  }
+
+  unmet.sort_by(each => (each.date, each.village[..], each.need.title[..]))
+  unmet
 }
 
 pub fn State.plan(self, route: Route, timing: Timing) -> Plan {
