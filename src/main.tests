@@ -355,3 +355,76 @@ test "when readers change the same village and trip at once, every change is kep
     expect send("reader", "STATUS plato") == ok([atlas_unsent, poems_unsent])
   })
 }
+
+// ## Dates
+
+fn with_two_schools(requests: [Str], scenario: fn()) {
+  with_server(() => {
+    for request in [
+      "BOOK math 1000 100",
+      "BOOK bio 650 100",
+      "BOOK poems 200 100",
+      "VILLAGE alto",
+      "VILLAGE bajo",
+      "WANT alto math",
+      "WANT bajo bio",
+      "WANT bajo poems",
+      "DUE alto math 2027-02-01",
+    ] {
+      expect send("reader", request) == "OK 0"
+    }
+
+    for request in requests { expect send("reader", request).starts_with("OK ") }
+    scenario()
+  })
+}
+
+test "a date, its removal and a list's SHORT line survive a power cut" {
+  with_two_schools(["DUE bajo bio 2027-02-01", "LOAD 1 1250 alto bajo"], () => {
+    bio = "DUE bajo bio 2027-02-01 0 650 open"
+    expect send("reader", "DUES") == ok(["DUE alto math 2027-02-01 400 600 open", bio])
+    expect send("reader", each("CANCEL alto math", "DUE alto math none")) == "OK 0"
+    expect send("reader", "WANT alto math") == "OK 0"
+
+    power_loss()
+    start([])
+    sign_in("again")
+    expect send("again", "DUES") == ok([bio])
+    expect send("again", "TRIP 1").ends_with("\nSHORT alto math 2027-02-01 400")
+  })
+}
+
+test "a hold survives a power cut, even once its trip is dropped, and so does lifting it" {
+  with_two_schools(["LOAD 1 400 alto bajo", "RECEIPT alto 1 1 math:none"], () => {
+    for trip in 2..=each(2, 101) {
+      expect send("reader", "LOAD {trip} 1 bajo").starts_with("OK ")
+    }
+
+    power_loss()
+    start([])
+    sign_in("again")
+    expect send("again", "DUE alto math 2027-02-01") == "OK 0"
+    expect send("again", "DUES") == ok(["DUE alto math 2027-02-01 1000 0 held"])
+    expect send("again", "DUE alto math 2027-02-02") == "OK 0"
+
+    power_loss()
+    start([])
+    sign_in("last")
+    expect send("last", "DUES") == ok(["DUE alto math 2027-02-02 1000 0 open"])
+  })
+}
+
+test "when DUE and CANCEL arrive at once, no date outlives its request" {
+  with_two_schools([], () => {
+    requests = ["DUE alto math 2027-03-01", "CANCEL alto math", "DUE bajo bio 2027-04-01"]
+    for n in 0..requests.size { sign_in("reader-{n}") }
+    replies = simulate(only: [], () => {
+      tasks.map_index(requests.size, n => send("reader-{n}", requests[n]))
+    })
+
+    expect replies[0] == "OK 0" or replies[0].starts_with("ERR not_wanted ")
+    expect replies[1] == "OK 0" and replies[2] == "OK 0"
+    expect send("reader", "WANT alto math") == "OK 0"
+    expect send("reader", "DUES") == ok(["DUE bajo bio 2027-04-01 650 0 open"])
+  })
+}

@@ -57,6 +57,45 @@ def add_requests(stop):
         reader.ask(f"RECEIPT {ROUTE[stop]} 0 1 {holdings}")
 
 
+def add_dates(stop):
+    """Ten of these make 10,000 dated requests, each for a book of its own."""
+    reader = Reader()
+    for at, title in enumerate(BOOKS[stop::10]):
+        reader.ask(f"DUE {ROUTE[stop]} {title} 2027-03-{1 + at % 25:02}")
+
+
+def check_dates(reader):
+    with ThreadPoolExecutor(10) as pool:
+        list(pool.map(add_dates, range(10)))
+
+    # At the quota a date can still be changed, and CANCEL or none makes room for another.
+    dated, undated = f"{ROUTE[0]} {BOOKS[0]}", f"{ROUTE[10]} {BOOKS[0]}"
+    assert reader.send(f"DUE {undated} 2027-03-01")[:2] == ["ERR", "quota"]
+    for request in [
+        f"DUE {undated} none",
+        f"DUE {dated} 2099-12-31",
+        f"CANCEL {dated}",
+        f"DUE {undated} 2027-03-01",
+        f"DUE {undated} none",
+        f"WANT {dated}",
+        f"DUE {dated} 2027-03-01",
+    ]:
+        reader.ask(request)
+
+    # No piece is awaited by now, and the card has room for just the first five days' books.
+    for stop in range(10):
+        titles = BOOKS[stop::10]
+        for at in range(0, len(titles), 25):
+            holdings = " ".join(f"{title}:{EVEN_PIECES}" for title in titles[at : at + 25])
+            reader.ask(f"RECEIPT {ROUTE[stop]} 102 2 {holdings}")
+    lines = reader.ask(f"LOAD 103 1000000000 {' '.join(ROUTE)}")
+    shorts = [line.split() for line in lines if line.startswith("SHORT ")]
+    assert len(shorts) == 8_000, len(shorts)
+    assert all(words[3] > "2027-03-05" and words[4] == "500000" for words in shorts)
+    dues = reader.ask("DUES")
+    assert [line.split()[4] for line in dues] == ["0"] * 2_000 + ["500000"] * 8_000
+
+
 def seconds_to_plan_nothing(reader):
     """These villages have no requests and no visits. Taking the best of five leaves out noise."""
     times = []
@@ -105,6 +144,8 @@ try:
     assert reader.send("TRIP 2")[:2] == ["ERR", "unknown_trip"]
     with_100_trips = seconds_to_plan_nothing(reader)
     assert with_100_trips < with_no_trips + 0.02, (with_no_trips, with_100_trips)
+
+    check_dates(reader)
 
     server.terminate()
     assert server.wait(30) == 0
