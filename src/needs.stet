@@ -52,6 +52,23 @@ spec fn Visit.was_all_lost(self, title: Name, newest: Holding?) -> Bool {
   left_any and @trip <= holding.stamp.trip and not kept_any
 }
 
+// Whether the visit left a piece of the book, and a receipt has answered it.
+spec fn Visit.can_decide_hold(self, title: Name, newest: Holding?) -> Bool {
+  left_any = any piece: Int { @brought(title, piece) }
+  left_any and newest is some(holding) and @trip <= holding.stamp.trip
+}
+
+// The trip of the latest visit that can decide a hold, if it was all lost. If none of these visits
+// can, the verdict on those before them stands.
+spec fn lost_trip_of(before: Int?, visits: [Visit], title: Name, newest: Holding?) -> Int? {
+  latest = visits.last() else return before
+  if latest.can_decide_hold(title, newest) {
+    if latest.was_all_lost(title, newest) { latest.trip } else { none }
+  } else {
+    lost_trip_of(before, visits[..visits.size - 1], title, newest)
+  }
+}
+
 spec fn Visit.ends_wait(self, title: Name, newest: Holding?) -> Bool {
   @drops.get(title)?.outlook != :unfinished or @was_all_lost(title, newest)
 }
@@ -121,6 +138,14 @@ pub fn Need.new(
   // **A visit whose pieces were all lost ends the wait,** since the school has had its turn.
   claim is_wait(result.trips_waited, past.trips_waited, visits, title, newest)
 
+  // **A date is held** exactly when the visit that decides it was all lost, and came after the
+  // date.
+  claim result.due == due?.date
+  claim result.is_held
+    == (due is some(dated)
+      and lost_trip_of(past.lost_trip, visits, title, newest) is some(trip)
+      and trip > dated.last_trip)
+
   confirmed = newest?.pieces else BitSet()
   var need = Need { title, book, confirmed, trips_waited: past.trips_waited, due: due?.date }
   var lost_trip = past.lost_trip
@@ -136,6 +161,7 @@ pub fn Need.new(
     }
 
     invariant is_wait(need.trips_waited, past.trips_waited, visits[..at], title, newest)
+    invariant lost_trip == lost_trip_of(past.lost_trip, visits[..at], title, newest)
 
     need.trips_waited = wait_after(need.trips_waited, visit.drops.get(title)?.outlook)
     drop = visit.drops.get(title) else continue
@@ -166,6 +192,14 @@ pub spec fn Need.lacks(self, piece: Int) -> Bool {
 }
 
 pub spec fn Need.misses(self, piece: Int) -> Bool { @lacks(piece) and not @awaited.has(piece) }
+
+pub spec fn Need.surely_misses(self, piece: Int) -> Bool {
+  @misses(piece) and not @overdue.has(piece)
+}
+
+pub spec fn Need.is_due_by(self, date: DueDate) -> Bool {
+  not @is_held and @due is some(own) and own <= date
+}
 
 pub spec fn Need.lacks_any(self) -> Bool {
   any piece in 0..@book.piece_count() { not @confirmed.has(piece) }

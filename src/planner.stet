@@ -32,10 +32,13 @@ pub fn fill_card(capacity: ByteCount, wanted: [Need]) -> Card {
   // **An awaited piece never takes the room of a missing one,** as those are all chosen first.
   claim result.has_all(load_missing(capacity, wanted))
 
+  // **A date that isn't held never loses room to a later date, or to a request with none.**
+  claim serves_dates_first(wanted, result)
+
   var load = load_missing(capacity, wanted)
 
   // Spare room costs nothing, so it carries awaited pieces again, in case they were lost.
-  serve_dates(edit load, wanted, need => need.awaited)
+  repeat_dated(edit load, wanted)
   unconfirmed = demands_for(wanted, need => need.unconfirmed())
   finish_books(edit load, unconfirmed)
   add_most_wanted(edit load, unconfirmed)
@@ -56,8 +59,9 @@ fn load_missing(capacity: ByteCount, wanted: [Need]) -> Card {
     }
   }
 
-  var load = Card(capacity)
-  serve_dates(edit load, wanted, need => need.surely_missing())
+  claim result.has_all(load_dated(capacity, wanted))
+
+  var load = load_dated(capacity, wanted)
   serve_longest_waits(edit load, wanted)
   prove has_only_wanted_books(wanted, load)
   prove has_only_missing(wanted, load)
@@ -117,16 +121,54 @@ fn demands_for(wanted: [Need], gap_of: fn(Need) -> BitSet) -> List<Demand> {
 // A dated request's place in line, with the bytes that it has to send and its index in `wanted`.
 data Turn { date: DueDate, bytes: Int, need: Size }
 
-// Each dated request in turn takes those of its pieces that fit.
-fn serve_dates(edit load: Card, wanted: [Need], pieces_of: fn(Need) -> BitSet) {
-  for turn in earliest_first(wanted) {
+// Each dated request in turn takes those of its surely missing pieces that fit.
+fn load_dated(capacity: ByteCount, wanted: [Need]) -> Card {
+  claim result.capacity == capacity
+  claim has_only_wanted_books(wanted, result) and has_only_missing(wanted, result)
+  claim serves_dates_first(wanted, result)
+
+  var load = Card(capacity)
+  turns = earliest_first(wanted)
+  for at, turn in turns {
+    invariant load.capacity == capacity
+    invariant has_only_wanted_books(wanted, load) and has_only_missing(wanted, load)
+    invariant every later in turns[at..] { has_only_due_by(later.date, wanted, load) }
+    invariant every done in turns[..at] { has_had_turn(wanted[done.need], done.date, wanted, load) }
+
     need = wanted[turn.need]
-    for piece in pieces_of(need).iter() { load.add(need.title, need.book, piece) }
+    add_pieces(edit load, Demand { title: need.title, book: need.book }, need.surely_missing())
+    prove has_only_due_by(turn.date, wanted, load)
+    prove is_turn_of(need, turn.date, wanted, load)
+  }
+
+  load
+}
+
+// No missing piece fits by now, so this adds only awaited ones.
+fn repeat_dated(edit load: Card, wanted: [Need]) {
+  claim adds_only_lacked(wanted, old load, load)
+
+  for turn in earliest_first(wanted) {
+    invariant adds_only_lacked(wanted, old load, load)
+
+    need = wanted[turn.need]
+    add_pieces(edit load, Demand { title: need.title, book: need.book }, need.unconfirmed())
   }
 }
 
 // On equal dates, the request with less to send goes first. In a tie, the earlier request wins.
 fn earliest_first(wanted: [Need]) -> List<Turn> {
+  claim every turn in result { wanted.get(turn.need)?.planned_date() == turn.date }
+  claim every index, need in wanted {
+    if need.planned_date() is not none {
+      any turn in result { turn.need == index }
+    }
+  }
+
+  claim every later in 0..result.size {
+    every earlier in 0..later { result[earlier].date <= result[later].date }
+  }
+
   var turns = List<Turn>()
   for index, need in wanted {
     date = need.planned_date() else continue
@@ -146,6 +188,7 @@ fn serve_longest_waits(edit load: Card, wanted: [Need]) {
 
   claim has_only_wanted_books(wanted, load)
   claim has_only_missing(wanted, load)
+  claim load.has_all(old load) and load.capacity == old load.capacity
 
   used_before = load.used
   waiting = wanted.filter(need => need.trips_waited >= long_wait)
@@ -336,6 +379,54 @@ spec fn has_only_missing(wanted: [Need], load: Card) -> Bool {
       any need in wanted { need.title == title and need.misses(piece) }
     }
   }
+}
+
+spec fn has_only_due_by(date: DueDate, wanted: [Need], load: Card) -> Bool {
+  every title: Name, piece: Int {
+    if load.has(title, piece) {
+      any need in wanted {
+        need.title == title and need.is_due_by(date) and need.surely_misses(piece)
+      }
+    }
+  }
+}
+
+// Whether `part` has only what this date or earlier ones surely miss, and even so has no room for
+// another of the pieces that this request surely misses.
+spec fn is_turn_of(need: Need, date: DueDate, wanted: [Need], part: Card) -> Bool {
+  has_only_wanted_books(wanted, part) and has_only_due_by(date, wanted, part) and every piece: Int {
+    if need.surely_misses(piece) { not part.can_add(need.title, need.book, piece) }
+  }
+}
+
+spec fn has_had_turn(need: Need, date: DueDate, wanted: [Need], load: Card) -> Bool {
+  any part: Card {
+    is_turn_of(need, date, wanted, part) and part.capacity == load.capacity and load.has_all(part)
+  }
+}
+
+spec fn serves_dates_first(wanted: [Need], load: Card) -> Bool {
+  every need in wanted {
+    if not need.is_held and need.due is some(date) { has_had_turn(need, date, wanted, load) }
+  }
+}
+
+// Whether the card has lost nothing, and gained only books and pieces that someone lacks.
+spec fn adds_only_lacked(wanted: [Need], before: Card, after: Card) -> Bool {
+  has_right_books = every title, part in after.cargo {
+    before.cargo.get(title)?.book == part.book or is_asked_for(title, part.book, wanted)
+  }
+
+  has_right_pieces = every title: Name, piece: Int {
+    if after.has(title, piece) and not before.has(title, piece) {
+      any need in wanted { need.title == title and need.lacks(piece) }
+    }
+  }
+
+  after.capacity == before.capacity
+    and after.has_all(before)
+    and has_right_books
+    and has_right_pieces
 }
 
 spec fn Demand.wants(self, piece: Int) -> Bool {
