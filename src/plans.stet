@@ -88,6 +88,12 @@ fn drops_for(wanted: [Need], load: Card) -> Map<Name, Drop> {
 }
 
 fn shortfall_of(need: Need, load: Card) -> Shortfall? {
+  // A dated request is short exactly when the card leaves it unfinished, whether or not it's held.
+  claim (result is not none)
+    == (need.due is not none and any piece in 0..need.book.piece_count() {
+      need.misses(piece) and not load.has(need.title, piece)
+    })
+
   date = try need.due
   var left_behind = need.missing()
   left_behind.remove_all(load.pieces_of(need.title))

@@ -98,6 +98,9 @@ pub fn State.want(edit self, village: Name, title: Name) {
 }
 
 pub fn State.cancel(edit self, village: Name, title: Name) {
+  claim if succeeds { @dues.row((village, title)) is none }
+  claim @dues.differs_only_at(old @dues, (village, title))
+
   wants = @wants(village).filter(wanted => wanted != title)
   if not @books.has(title) { fail Rejection.unknown_book }
   @villages.put(village, Village { wants })
@@ -106,6 +109,16 @@ pub fn State.cancel(edit self, village: Name, title: Name) {
 
 // With none, this removes the request's date.
 pub fn State.set_date(edit self, village: Name, title: Name, date: DueDate?) {
+  spec before = (old @dues).row((village, title))
+
+  claim if succeeds { @dues.row((village, title))?.date == date }
+  claim @dues.differs_only_at(old @dues, (village, title))
+
+  // Only later trips can hold a new date, and the same date again changes nothing.
+  claim if succeeds and @dues.row((village, title)) is some(due) {
+    if before?.date == date { before == due } else { due.last_trip == @trips.last }
+  }
+
   wants = @wants(village)
   if not @books.has(title) { fail Rejection.unknown_book }
   if not wants.has(title) { fail Rejection.not_wanted }

@@ -20,7 +20,8 @@ spec fn State.is_awaited(self, village: Name, title: Name, piece: Int, timing: T
 
 // Whether a need says just what the saved data does about that village and book.
 spec fn State.agrees_with(self, need: Need, village: Name, timing: Timing) -> Bool {
-  @books.row(need.title) == need.book and every piece: Int {
+  has_date = need.due == @dues.row((village, need.title))?.date
+  has_date and @books.row(need.title) == need.book and every piece: Int {
     need.confirmed.has(piece) == @is_confirmed(village, need.title, piece)
       and need.awaited.has(piece) == @is_awaited(village, need.title, piece, timing)
   }
