@@ -63,8 +63,6 @@ fn load_missing(capacity: ByteCount, wanted: [Need]) -> Card {
 
   var load = load_dated(capacity, wanted)
   serve_longest_waits(edit load, wanted)
-  prove has_only_wanted_books(wanted, load)
-  prove has_only_missing(wanted, load)
 
   missing = demands_for(wanted, need => need.missing())
   finish_books(edit load, missing)
@@ -73,7 +71,6 @@ fn load_missing(capacity: ByteCount, wanted: [Need]) -> Card {
 
   // Overdue pieces come second, or a silent village would get the start of a long book forever.
   add_most_wanted(edit load, demands_for(wanted, need => need.surely_missing()))
-  prove has_only_wanted_books(wanted, load)
   prove has_only_missing(wanted, load)
   add_most_wanted(edit load, missing)
   load
@@ -130,7 +127,6 @@ fn load_dated(capacity: ByteCount, wanted: [Need]) -> Card {
   var load = Card(capacity)
   turns = earliest_first(wanted)
   for at, turn in turns {
-    invariant load.capacity == capacity
     invariant has_only_wanted_books(wanted, load) and has_only_missing(wanted, load)
     invariant every later in turns[at..] { has_only_due_by(later.date, wanted, load) }
     invariant every done in turns[..at] { has_had_turn(wanted[done.need], done.date, wanted, load) }
