@@ -221,6 +221,15 @@ test "a visit that's dropped unanswered neither makes a hold nor lifts one" {
   expect held.card_of(200) == "poems 0-1"
 }
 
+// NOTES.md asks the owner about this.
+test "a school that keeps only its latest visit's pieces isn't held" {
+  var library = after_dated_trip(["RECEIPT alto 1 1 math:0-3"])
+  expect carried(library.ask("LOAD 2 400 alto bajo")) == "math 4-7"
+  library.tell(["RECEIPT alto 2 2 math:4-7"])
+  expect library.ask("DUES") == ["DUE alto math 2027-02-01 600 0 open"]
+  expect library.card_of(400) == math_first
+}
+
 // ## What falls short
 
 test "a list ends with what each dated request still lacks, in the order of the drops" {
