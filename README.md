@@ -117,7 +117,7 @@ The proofs begin at a parsed request, and end before the reply is written as tex
 - Reading requests, writing replies, and passing each request, the time and the patience to the proved functions.
 - What BOOK, VILLAGE and WANT record, that CANCEL withdraws the request, when DUE is refused, a receipt that names a book twice, and that the store discards a change that's refused partway.
 - The rest of the order of choice, including what a wait is counted from, which pieces are overdue, and that both outlast the kept trips. The planner is compared with a plain one on random requests, and through whole seasons of lost pieces, missed stops and late receipts.
-- The last judging of a visit, what a hold is worked out from, and the SHORT and DUES lines. Those seasons check them too.
+- The last judging of a visit, what a hold is worked out from, and the SHORT and DUES lines.
 - That schools that keep nothing don't keep another school's books off the card, with dates or without, on random routes of up to 100 trips and on two longer ones.
 - That each kind of change survives a crash or a power cut once it's acknowledged, is made whole or not at all, and can be sent again. Other tests have several readers call at once.
 - The quotas, at which test/largest.py runs the built server.

@@ -138,8 +138,7 @@ pub fn Need.new(
   // **A visit whose pieces were all lost ends the wait,** since the school has had its turn.
   claim is_wait(result.trips_waited, past.trips_waited, visits, title, newest)
 
-  // **A date is held** exactly when the visit that decides it was all lost, and came after the
-  // date.
+  // **A request is held** exactly when its deciding visit was all lost, and it had its date then.
   claim result.due == due?.date
   claim result.is_held
     == (due is some(dated)

@@ -37,7 +37,8 @@ pub fn due_line(dated: DatedNeed) -> Text {
   DatedNeed { date, village, need } = dated
   missing = need.book.size_of(need.missing())
   awaited = need.book.size_of(need.awaited)
-  "DUE {village} {need.title} {date} {missing} {awaited} {if need.is_held { "held" } else { "open" }}"
+  state = if need.is_held { "held" } else { "open" }
+  "DUE {village} {need.title} {date} {missing} {awaited} {state}"
 }
 
 pub fn trip_lines(history: Trips) -> List<Text> {
