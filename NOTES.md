@@ -1,7 +1,9 @@
 # Notes
 
-## Open question
-- **Should a school be held if it keeps each visit's pieces only until the next visit?** A computer that's wiped at every restart does that. Its latest visit is never all lost, so by the ticket's rule it isn't held, and the program follows that. But if its dated book is twice the card or more, it then takes every card until the date is removed. The alternative is to hold a request whose receipt takes back as much as it adds.
+## Open questions
+The ticket puts far villages before all others. That would break rules 9 and 7, which it doesn't name, so they win where they clash with it.
+- **Should a far village go before another village's date?** For now it doesn't (rule 9). It goes first among equal dates, and before every request that has no date or a held one. So large dated books elsewhere can still fill the card on one of its few visits.
+- **Is one lost visit enough for a far request to lose its place?** A far school with a full disk would otherwise take every card (rule 7). For now its request is held just as a date is, until the school keeps a piece or is unmarked and marked again. So one failed copy can cost it its place at the next visit, and no reply shows this hold.
 
 ## Rules that must always hold
 1. The load never exceeds the card.
@@ -9,10 +11,11 @@
 3. A piece counts as delivered only on that village's receipt.
 4. An old receipt that arrives late never undoes newer knowledge.
 5. A school is promised a whole book only if every piece is on its receipt or on the card.
-6. Nothing that the server answered OK is lost in a power cut, and sending it again does no harm, unless it's a WANT, CANCEL or DUE that another reader has since overruled.
-7. A school that keeps nothing, and says so before its trips are dropped, can't keep another school's book off the card forever, with dates or without.
+6. Nothing that the server answered OK is lost in a power cut, and sending it again does no harm, unless it's a WANT, CANCEL, DUE or FAR that another reader has since overruled.
+7. A school that keeps nothing, and says so before its trips are dropped, can't keep another school's book off the card forever, with dates and far marks or without.
 8. Where no piece is ever lost, the rule on lost visits changes no list.
 9. A dated request that isn't held never loses room for a missing piece that isn't overdue to an undated request, or to a later date.
+10. Far marks change no list for a route that has no far village.
 
 ## Other rules
 - A request stands until it's canceled, even once the book is confirmed. A newer receipt can take pieces back, and they're then sent again.
@@ -20,6 +23,8 @@
 - Of two DUEs for the same request, the last to arrive wins too. CANCEL removes the date. A repeated WANT or a confirmed book keeps it, and it still counts toward the quota.
 - A malformed date is refused before the village and the book are looked up. At the quota, a date can still be changed or removed.
 - A date that's removed and set again is a new date, so that lifts a hold too.
+- FAR's last word is checked before the village's name is.
+- A request's date and its village's mark are held separately, each by the trips that were loaded after it was set. DUES shows only the date's hold.
 - A visit is judged one last time as its trip is dropped, and no later receipt changes that verdict. Visits that were dropped before the server did so still count toward the wait.
 - A list leaves out the books that a stop has confirmed in full.
 - A book can't be cut another way, or removed. A new edition needs a new title. Villages aren't removed either.

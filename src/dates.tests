@@ -221,7 +221,7 @@ test "a visit that's dropped unanswered neither makes a hold nor lifts one" {
   expect held.card_of(200) == "poems 0-1"
 }
 
-// NOTES.md asks the owner about this.
+// The owner has accepted this limit, which README.md gives.
 test "a school that keeps only its latest visit's pieces isn't held" {
   var library = after_dated_trip(["RECEIPT alto 1 1 math:0-3"])
   expect carried(library.ask("LOAD 2 400 alto bajo")) == "math 4-7"
