@@ -49,13 +49,14 @@ A request is one line of words. The reply is `OK n` and then n lines, or `ERR co
 | `HELLO token` | Signs in. It comes first. |
 | `BOOK title bytes piece-bytes` | Adds a book. Its last piece may be short. |
 | `VILLAGE village` | Adds a village. |
+| `FAR village yes`, `FAR village no` | Marks a village as far, or removes the mark. The last to arrive wins, and a repeated VILLAGE keeps the mark. |
 | `WANT village title`, `CANCEL village title` | Makes or withdraws a request. |
 | `DUE village title date` | Gives a request a date, from `2000-01-01` to `2099-12-31`, or removes it with `none`. |
 | `RECEIPT village trip serial title:pieces …` | Passes on a receipt. For each book, the reply is `BOOK title` and `recorded`, `stale` or `repeated`. |
 | `PLAN card-bytes village …` | Shows the list for a route, and records nothing. `card-bytes` is the room for pieces, so take off the file system's overhead. |
 | `LOAD trip card-bytes village …` | Gives the same list, and records that it's on its way. Trips are numbered 1, 2, 3 and so on. |
 | `MISSED trip village` | Says that the card never got there. |
-| `STATUS village` | Lists `WANTS title confirmed pieces awaited pieces missing pieces`, and then `due date` if the request has one. |
+| `STATUS village` | Lists `WANTS title confirmed pieces awaited pieces missing pieces`, and then `due date` if the request has one. A far village's reply ends with the line `FAR`. |
 | `DUES` | Lists `DUE village title date missing-bytes awaited-bytes state` for each dated request that isn't confirmed in full, by date, village and title. The state is `open` or `held`. |
 | `TRIPS` | Lists `TRIP trip time card-bytes village …`, oldest first. |
 | `TRIP trip` | Gives a trip's list again. |
@@ -64,7 +65,7 @@ A **list** has `CARD used of card-bytes`, then `CARRY title pieces bytes` for wh
 
 A **receipt** is written at the school, after copying. It lists *all* the pieces that the school holds of each book that it names, and should say `title:none` for a wanted book of which it has none. `trip` is the highest-numbered trip whose card the school has seen, or 0, and `serial` goes up with each receipt that the school writes. For each book, the receipt with the highest trip, and then the highest serial, is believed.
 
-A refused request changes nothing. After `ERR down` or no reply it may have been saved, so send it again. That's safe, except that a WANT, CANCEL or DUE can undo what another reader has done to that request meanwhile. The server closes the connection after `denied`, `busy`, `too_long`, `unknown_command` and `down`. src/rejection.stet has the other codes.
+A refused request changes nothing. After `ERR down` or no reply it may have been saved, so send it again. That's safe, except that a WANT, CANCEL, DUE or FAR can undo what another reader has done to that request or mark meanwhile. The server closes the connection after `denied`, `busy`, `too_long`, `unknown_command` and `down`. src/rejection.stet has the other codes.
 
 ### When a receipt's numbers are wrong
 The server can't tell these two mistakes from true receipts. In both, the receipt from the school's next visit puts things right for each book that it names, since its trip is higher.

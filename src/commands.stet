@@ -55,6 +55,7 @@ pub fn run(edit state: State, command: Command, timing: Timing) -> List<Text> {
   match command {
     :add_book(title, book) => state.add_book(title, book)
     :add_village(village) => state.add_village(village)
+    :far(village, is_far) => state.set_far(village, is_far)
     :want(village, title) => state.want(village, title)
     :cancel(village, title) => state.cancel(village, title)
     :due(village, title, date) => state.set_date(village, title, date)
@@ -70,7 +71,7 @@ pub fn run(edit state: State, command: Command, timing: Timing) -> List<Text> {
 
 pub fn answer(state: State, query: Query, timing: Timing) -> List<Text> {
   match query {
-    :status(village) => state.needs_of(village, timing).map(replies.status_line)
+    :status(village) => replies.status_lines(state.needs_of(village, timing), state.is_far(village))
     :plan(route) => replies.plan_lines(state.plan(route, timing))
     :trip(number) => replies.plan_lines(state.trips.get(number).plan)
     :dues => state.unmet_dates(timing).map(replies.due_line)

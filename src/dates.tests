@@ -1,22 +1,12 @@
 // Requests with dates, as a reader sees them. The ticket's cases are among these.
-import ./helpers { carried, day, Library }
-
-// Alto wants math, and Bajo wants bio and poems. They have 10, 7 and 2 pieces.
-fn library_after(lines: [Str]) -> Library {
-  var library = Library {}
-  library.tell(["BOOK math 1000 100", "BOOK bio 650 100", "BOOK poems 200 100"])
-  library.tell(["VILLAGE alto", "VILLAGE bajo"])
-  library.tell(["WANT alto math", "WANT bajo bio", "WANT bajo poems"])
-  library.tell(lines)
-  library
-}
+import ./helpers { carried, day, Library, two_schools_after }
 
 // ## Setting a date
 
 const math_unsent = "WANTS math confirmed none awaited none missing 0-9"
 
 test "a date is a real day of this century, in just one form" {
-  var library = library_after([])
+  var library = two_schools_after([])
   for date in ["2028-02-29", "2001-01-01", "2000-01-01", "2099-12-31"] {
     expect library.ask("DUE alto math {date}") == []
     expect library.ask("STATUS alto") == ["{math_unsent} due {date}"]
@@ -31,7 +21,7 @@ test "a date is a real day of this century, in just one form" {
 }
 
 test "only a request can have a date" {
-  var library = library_after([])
+  var library = two_schools_after([])
   date = each("2027-02-01", "none")
   expect library.ask("DUE alto math") fails :bad_arguments
   expect library.ask("DUE alto math {date} {date}") fails :bad_arguments
@@ -41,20 +31,20 @@ test "only a request can have a date" {
 }
 
 test "a date is its own request's alone" {
-  var library = library_after(["WANT bajo math", "DUE bajo math 2027-02-01"])
+  var library = two_schools_after(["WANT bajo math", "DUE bajo math 2027-02-01"])
   expect library.ask("STATUS alto") == [math_unsent]
   expect library.ask("STATUS bajo").map(line => line.ends_with(" due 2027-02-01"))
     == [false, false, true]
 }
 
 test "none or CANCEL removes a date" {
-  var library = library_after(["DUE alto math none", "DUE alto math 2027-02-01"])
+  var library = two_schools_after(["DUE alto math none", "DUE alto math 2027-02-01"])
   library.tell([each("DUE alto math none", "CANCEL alto math"), "WANT alto math"])
   expect library.ask("STATUS alto") == [math_unsent]
 }
 
 test "a repeated WANT or a confirmed book keeps its date" {
-  var library = library_after(["DUE alto math 2027-02-01", "WANT alto math"])
+  var library = two_schools_after(["DUE alto math 2027-02-01", "WANT alto math"])
   library.tell(["RECEIPT alto 0 1 math:0-9"])
   expect library.ask("STATUS alto")
     == ["WANTS math confirmed 0-9 awaited none missing none due 2027-02-01"]
@@ -62,10 +52,8 @@ test "a repeated WANT or a confirmed book keeps its date" {
 
 // ## Filling the card
 
-fn Library.card_of(edit self, capacity: Int) -> Text { carried(@ask("PLAN {capacity} alto bajo")) }
-
 test "a dated textbook goes before the small books, even if its date is past" {
-  var library = library_after([])
+  var library = two_schools_after([])
   library.now += day * 365 * each(0, 60)
   expect library.card_of(1000) == "bio 0-6, math 0, poems 0-1"
   library.tell(["DUE alto math 2027-03-01"])
@@ -81,14 +69,14 @@ test "a dated textbook goes before the small books, even if its date is past" {
 }
 
 test "the earlier date goes first, and on equal dates the request with less to send" {
-  var library = library_after(["DUE alto math 2027-02-01", "DUE bajo bio 2027-03-01"])
+  var library = two_schools_after(["DUE alto math 2027-02-01", "DUE bajo bio 2027-03-01"])
   expect library.card_of(1250) == "bio 0-1,6, math 0-9"
   library.tell(["DUE bajo bio 2027-02-01"])
   expect library.card_of(1250) == "bio 0-6, math 0-5"
 }
 
 test "the route's order breaks a tie between dates, and then the village's order of requests" {
-  var library = library_after(["RECEIPT alto 0 1 math:0-7", "RECEIPT bajo 0 1 math:2-9"])
+  var library = two_schools_after(["RECEIPT alto 0 1 math:0-7", "RECEIPT bajo 0 1 math:2-9"])
   library.tell(["WANT bajo math", "DUE bajo math 2027-02-01"])
   library.tell(["DUE bajo poems 2027-02-01", "DUE alto math 2027-02-01"])
   expect library.card_of(200) == "math 8-9"
@@ -96,28 +84,28 @@ test "the route's order breaks a tie between dates, and then the village's order
 }
 
 test "a dated request's pieces are shared with a village that has no date" {
-  var library = library_after(["WANT bajo math", "DUE alto math 2027-02-01"])
+  var library = two_schools_after(["WANT bajo math", "DUE alto math 2027-02-01"])
   list = library.ask("PLAN 1200 alto bajo")
   expect carried(list) == "math 0-9, poems 0-1"
   expect list.has("DROP alto math 0-9 finishes") and list.has("DROP bajo math 0-9 finishes")
 }
 
 test "a long wait gets half of what the dates leave" {
-  var library = library_after(["LOAD 1 100 alto", "LOAD 2 100 alto", "DUE bajo bio 2027-02-01"])
+  var library = two_schools_after(["LOAD 1 100 alto", "LOAD 2 100 alto", "DUE bajo bio 2027-02-01"])
   expect library.card_of(650) == "bio 0-6"
   expect library.card_of(950) == "bio 0-6, math 2-4"
   expect library.card_of(1050) == "bio 0-6, math 2-3, poems 0-1"
 }
 
 test "spare room takes a dated request's awaited pieces first" {
-  var library = library_after(["LOAD 1 2000 alto bajo"])
+  var library = two_schools_after(["LOAD 1 2000 alto bajo"])
   expect library.card_of(400) == "math 0-1, poems 0-1"
   library.tell(["DUE alto math 2027-02-01"])
   expect library.card_of(400) == "math 0-3"
 }
 
 test "a date doesn't put awaited or overdue pieces before another book's missing ones" {
-  var library = library_after(["DUE alto math 2027-02-01", "LOAD 1 1000 alto"])
+  var library = two_schools_after(["DUE alto math 2027-02-01", "LOAD 1 1000 alto"])
   library.now += day * each(0, 60)
   expect library.card_of(850) == "bio 0-6, poems 0-1"
 }
@@ -129,7 +117,7 @@ const poems_first = "math 0-1, poems 0-1"
 
 // Trip 1 left pieces 0 to 3 of math at Alto.
 fn after_dated_trip(lines: [Str]) -> Library {
-  var library = library_after(["DUE alto math 2027-02-01", "LOAD 1 400 alto bajo"])
+  var library = two_schools_after(["DUE alto math 2027-02-01", "LOAD 1 400 alto bajo"])
   library.tell(lines)
   library
 }
@@ -183,7 +171,7 @@ test "a hold is its own request's alone" {
 
 test "a lost visit that's dropped still ends a wait, and still holds a date" {
   is_dated = each(false, true)
-  var library = library_after([])
+  var library = two_schools_after([])
   if is_dated { library.tell(["DUE alto math 2027-02-01"]) }
   library.tell(["LOAD 1 100 alto", "LOAD 2 100 alto", "RECEIPT alto 2 1 math:none"])
   library.ride_elsewhere(3, 100)
@@ -233,7 +221,7 @@ test "a school that keeps only its latest visit's pieces isn't held" {
 // ## What falls short
 
 test "a list ends with what each dated request still lacks, in the order of the drops" {
-  var library = library_after(["DUE alto math 2027-02-01", "DUE bajo bio 2027-03-01"])
+  var library = two_schools_after(["DUE alto math 2027-02-01", "DUE bajo bio 2027-03-01"])
   expect library.ask("PLAN 1250 alto bajo").last_items(2)
     == ["DROP bajo poems none unfinished", "SHORT bajo bio 2027-03-01 400"]
 
@@ -260,7 +248,7 @@ test "overdue pieces are short, and awaited ones aren't" {
 }
 
 test "a saved list stays as it was, whatever happens to dates" {
-  var library = library_after(["DUE alto math 2027-02-01", "DUE bajo bio 2027-02-01"])
+  var library = two_schools_after(["DUE alto math 2027-02-01", "DUE bajo bio 2027-02-01"])
   list = library.ask("LOAD 1 1250 alto bajo")
   expect carried(list) == "bio 0-6, math 0-5" and list.last() == "SHORT alto math 2027-02-01 400"
   library.tell([each("DUE alto math 2027-02-02", "CANCEL alto math", "DUE bajo poems 2027-01-01")])
@@ -271,7 +259,7 @@ test "a saved list stays as it was, whatever happens to dates" {
 // ## DUES
 
 test "DUES has a dated request until it's confirmed in full, and again after a loss" {
-  var library = library_after(["DUE alto math 2027-03-01", "LOAD 1 1000 alto bajo"])
+  var library = two_schools_after(["DUE alto math 2027-03-01", "LOAD 1 1000 alto bajo"])
   expect library.ask("DUES") == ["DUE alto math 2027-03-01 0 1000 open"]
   library.tell(["RECEIPT alto 1 1 math:0-9"])
   expect library.ask("DUES") == []
@@ -282,7 +270,7 @@ test "DUES has a dated request until it's confirmed in full, and again after a l
 }
 
 test "DUES is sorted by date, village and title, in byte order" {
-  var library = library_after(["VILLAGE alto-2", "VILLAGE alto2", "WANT bajo math"])
+  var library = two_schools_after(["VILLAGE alto-2", "VILLAGE alto2", "WANT bajo math"])
   library.tell(["WANT alto2 bio", "WANT alto-2 bio", "DUE bajo poems 2026-12-31"])
   for request in ["bajo math", "alto2 bio", "bajo bio", "alto-2 bio", "alto math"] {
     library.tell(["DUE {request} 2027-02-01"])

@@ -36,3 +36,17 @@ pub fn carried(list: [Text]) -> Text {
   lines = list.filter(line => line.starts_with("CARRY "))
   lines.map(line => line.words().list()[1..3].join(" ")).sorted().join(", ")
 }
+
+// Alto wants math, and Bajo wants bio and poems. They have 10, 7 and 2 pieces.
+pub fn two_schools_after(lines: [Str]) -> Library {
+  var library = Library {}
+  library.tell(["BOOK math 1000 100", "BOOK bio 650 100", "BOOK poems 200 100"])
+  library.tell(["VILLAGE alto", "VILLAGE bajo"])
+  library.tell(["WANT alto math", "WANT bajo bio", "WANT bajo poems"])
+  library.tell(lines)
+  library
+}
+
+pub fn Library.card_of(edit self, capacity: Int) -> Text {
+  carried(@ask("PLAN {capacity} alto bajo"))
+}

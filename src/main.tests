@@ -227,11 +227,13 @@ test "whatever fails, an acknowledged receipt isn't undone by an older one" {
 
 // ## Every kind of change
 
-// Both villages await the poems from trip 1, and Gloria awaits piece 0 of the atlas too.
+// Gloria and Plato await the poems from trip 1, and Gloria awaits piece 0 of the atlas too. Cerro
+// is far, and wants nothing.
 fn with_a_trip(scenario: fn()) {
   with_a_request(() => {
     for request in [
       "BOOK poems 200 100", "VILLAGE plato", "WANT gloria poems", "WANT plato poems",
+      "VILLAGE cerro", "FAR cerro yes",
     ] {
       expect send("reader", request) == "OK 0"
     }
@@ -267,6 +269,13 @@ fn changes() -> List<Change> {
       before: "ERR unknown_village there is no such village",
       after: ok([]),
     },
+    Change {
+      request: "FAR plato yes",
+      probe: "STATUS plato",
+      before: plato,
+      after: ok([poems_sent, "FAR"]),
+    },
+    Change { request: "FAR cerro no", probe: "STATUS cerro", before: ok(["FAR"]), after: ok([]) },
     Change {
       request: "WANT plato atlas",
       probe: "STATUS plato",

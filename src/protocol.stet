@@ -15,6 +15,7 @@ pub type Query = status(village: Name) | plan(Route) | trip(number: Size) | trip
 pub type Command =
   | add_book(title: Name, book: Book)
   | add_village(village: Name)
+  | far(village: Name, is_far: Bool)
   | want(village: Name, title: Name)
   | cancel(village: Name, title: Name)
   | due(village: Name, title: Name, date: DueDate?)
@@ -29,6 +30,8 @@ pub fn parse(line: [u8]) -> Request {
     ["BOOK", title, bytes, piece_bytes] =>
       :command(:add_book(parse_name(title), parse_book(bytes, piece_bytes)))
     ["VILLAGE", village] => :command(:add_village(parse_name(village)))
+    ["FAR", village, "yes"] => :command(:far(parse_name(village), true))
+    ["FAR", village, "no"] => :command(:far(parse_name(village), false))
     ["WANT", village, title] => :command(:want(parse_name(village), parse_name(title)))
     ["CANCEL", village, title] => :command(:cancel(parse_name(village), parse_name(title)))
     ["DUE", village, title, date] =>
@@ -51,8 +54,8 @@ pub fn parse(line: [u8]) -> Request {
 }
 
 fn is_command(word: Str) -> Bool {
-  word is "BOOK" | "VILLAGE" | "WANT" | "CANCEL" | "DUE" | "RECEIPT" | "LOAD" | "MISSED" | "STATUS"
-    | "PLAN" | "TRIP" | "TRIPS" | "DUES"
+  word is "BOOK" | "VILLAGE" | "FAR" | "WANT" | "CANCEL" | "DUE" | "RECEIPT" | "LOAD" | "MISSED"
+    | "STATUS" | "PLAN" | "TRIP" | "TRIPS" | "DUES"
 }
 
 fn parse_name(word: Str) -> Name { Name.of(word) else fail Rejection.bad_name }

@@ -25,7 +25,13 @@ pub fn plan_lines(plan: Plan) -> List<Text> {
   lines
 }
 
-pub fn status_line(need: Need) -> Text {
+pub fn status_lines(wanted: [Need], is_far: Bool) -> List<Text> {
+  var lines = wanted.map(status_line)
+  if is_far { lines.push("FAR") }
+  lines
+}
+
+fn status_line(need: Need) -> Text {
   confirmed = pieces.format(need.confirmed)
   awaited = pieces.format(need.awaited)
   missing = pieces.format(need.missing())

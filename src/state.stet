@@ -6,6 +6,7 @@ import server/store
 import ./books { Book }
 import ./card { Cargo }
 import ./dates { Due, DueDate }
+import ./far { FarMark }
 import ./names { Name }
 import ./needs { DatedNeed, Drop, Need, Timing, Visit }
 import ./plans { carries, Plan, Route, Stop }
@@ -24,6 +25,7 @@ data Village { wants: List<Name> = [] }
 pub type State {
   books: store.Table<Name, Book> = store.Table(max_rows: max_books),
   villages: store.Table<Name, Village> = store.Table(max_rows: max_villages),
+  far_marks: store.Table<Name, FarMark> = store.Table(max_rows: max_villages),
   dues: store.Table<(Name, Name), Due> = store.Table(max_rows: max_dues),  // by village and title
   pub readonly receipts: Receipts = Receipts(),
   pub readonly trips: Trips = Trips(),
@@ -36,7 +38,7 @@ pub const database = saved_state.Database<State>.new()
 pub State is saved_state.Stored {
   // These are proved for every command, including any that's added later.
   fn rules(before: State, after: State, edit tx: saved_state.Tx) {
-    State { books, villages, dues: _, receipts, trips } = after
+    State { books, villages, far_marks: _, dues: _, receipts, trips } = after
 
     moved_forward = receipts.only_moved_forward(before.receipts)
     kept_receipts = tx.keeps_rule("a receipt gives way only to a newer one", moved_forward)
@@ -83,6 +85,16 @@ pub fn State.add_village(edit self, village: Name) {
   if @villages.size() >= max_villages { fail Rejection.quota }
   @villages.insert(village, Village {})
 }
+
+pub fn State.set_far(edit self, village: Name, is_far: Bool) {
+  if not @villages.has(village) { fail Rejection.unknown_village }
+  if not is_far { return @far_marks.remove(village) }
+  if not @is_far(village) {
+    @far_marks.insert(village, FarMark { last_trip: @trips.last })
+  }
+}
+
+pub fn State.is_far(self, village: Name) -> Bool { @far_marks.has(village) }
 
 // The books that a village has asked for, in the order that it asked.
 fn State.wants(self, village: Name) -> List<Name> {
