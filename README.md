@@ -61,7 +61,7 @@ A request is one line of words. The reply is `OK n` and then n lines, or `ERR co
 | `TRIPS` | Lists `TRIP trip time card-bytes village …`, oldest first. |
 | `TRIP trip` | Gives a trip's list again. |
 
-A **list** has `CARD used of card-bytes`, then `CARRY title pieces bytes` for what to load, and then, in the route's order, `DROP village title pieces outlook` for what to leave at each stop. The outlook is `finishes`, `likely` (if earlier pieces that aren't confirmed did arrive) or `unfinished`. Last, and in the same order, comes `SHORT village title date bytes` for each dated request that's `unfinished`, held or not. The bytes are those of its missing pieces, overdue ones included, that aren't on the card. A trip's list stays as it was, whatever happens to dates.
+A **list** has `CARD used of card-bytes`, then `CARRY title pieces bytes` for what to load, and then, in the route's order, `DROP village title pieces outlook` for what to leave at each stop. The outlook is `finishes`, `likely` (if earlier pieces that aren't confirmed did arrive) or `unfinished`. Last, and in the same order, comes `SHORT village title date bytes` for each dated request that's `unfinished`, held or not. The bytes are those of its missing pieces, overdue ones included, that aren't on the card. A trip's list stays as it was, whatever happens to dates and marks.
 
 A **receipt** is written at the school, after copying. It lists *all* the pieces that the school holds of each book that it names, and should say `title:none` for a wanted book of which it has none. `trip` is the highest-numbered trip whose card the school has seen, or 0, and `serial` goes up with each receipt that the school writes. For each book, the receipt with the highest trip, and then the highest serial, is believed.
 
@@ -74,11 +74,12 @@ The server can't tell these two mistakes from true receipts. In both, the receip
 
 ## How pieces are chosen
 A piece that was sent is *awaited* until a receipt from that trip or a later one names its book, 60 days pass (`--patience-days`), or 100 more trips are loaded. If no receipt has come by then, it's *overdue*. The card is filled in this order:
-1. Dated requests, earliest date first, whether or not it's past. Each takes its missing pieces that aren't overdue, lowest first, and skips any that doesn't fit. On equal dates, the request with fewer bytes of such pieces goes first.
-2. Up to about half of what's left goes to the requests that have waited longest, if two visits in a row have left them unfinished.
-3. Whole books, starting with those that take the fewest bytes for each village that gets to finish one. Awaited pieces are assumed to be there.
-4. Other missing pieces, starting with those that the most villages want. Those whose receipt is merely overdue come last.
-5. Awaited pieces, in case they were lost, starting with those of dated requests in step 1's order.
+1. Dated requests, earliest date first, whether or not it's past. Each takes its missing pieces that aren't overdue, lowest first, and skips any that doesn't fit. On equal dates, far villages go first, and then the request with fewer bytes of such pieces before loading begins.
+2. Far villages' other requests, which take their pieces in the same way, starting with the one that has the fewest such bytes.
+3. Up to about half of what's left goes to the requests that have waited longest, if two visits in a row have left them unfinished.
+4. Whole books, starting with those that take the fewest bytes for each village that gets to finish one. Awaited pieces are assumed to be there.
+5. Other missing pieces, starting with those that the most villages want. Those whose receipt is merely overdue come last.
+6. Awaited pieces, in case they were lost, starting with those of dated requests in step 1's order, but with no regard to which villages are far.
 
 This is greedy, so another load could sometimes finish more books.
 

@@ -1,5 +1,5 @@
 // Far villages, as a reader sees them. The ticket's cases are among these.
-import ./helpers { two_schools_after }
+import ./helpers { carried, day, two_schools_after }
 
 // ## Marking a village
 
@@ -36,4 +36,105 @@ test "a mark needs no request, and VILLAGE, WANT and CANCEL keep it" {
   expect library.ask("STATUS cerro") == ["FAR"]
   library.tell(["WANT cerro math", "WANT cerro bio", "CANCEL cerro bio"])
   expect library.ask("STATUS cerro") == [math_unsent, "FAR"]
+}
+
+// ## Filling the card
+
+test "a far village's book goes first, until the mark is removed" {
+  var library = two_schools_after([])
+  unmarked = library.ask("PLAN 1000 alto bajo")
+  expect carried(unmarked) == "bio 0-6, math 0, poems 0-1"
+  library.tell(["FAR alto yes", "FAR alto yes"])
+  expect library.card_of(1000) == "math 0-9"
+  expect carried(library.ask("PLAN 1200 bajo alto")) == "math 0-9, poems 0-1"
+  library.tell(["FAR alto no"])
+  expect library.ask("PLAN 1000 alto bajo") == unmarked
+}
+
+test "a far village that's off the route changes nothing" {
+  var library = two_schools_after(["VILLAGE cerro", "WANT cerro math"])
+  unmarked = library.ask("PLAN 1000 alto bajo")
+  library.tell(["FAR cerro yes"])
+  expect library.ask("PLAN 1000 alto bajo") == unmarked
+}
+
+test "the far request with less to send goes first, skips what doesn't fit, and shares its pieces" {
+  var library = two_schools_after(["WANT alto bio", "FAR alto yes"])
+  list = library.ask("PLAN 950 alto bajo")
+  expect carried(list) == "bio 0-6, math 0-2"
+  expect list.has("DROP alto bio 0-6 finishes") and list.has("DROP bajo bio 0-6 finishes")
+  expect library.card_of(250) == "bio 0-1,6"
+}
+
+test "the route's order breaks a tie between far requests, and then the village's order" {
+  var library = two_schools_after(["VILLAGE cerro", "BOOK atlas 1000 100", "WANT cerro atlas"])
+  library.tell(["FAR alto yes", "FAR cerro yes"])
+  expect carried(library.ask("PLAN 1200 bajo cerro alto")) == "atlas 0-9, math 0-1"
+  library.tell(["RECEIPT alto 0 1 math:0"])
+  expect carried(library.ask("PLAN 1200 bajo cerro alto")) == "atlas 0-2, math 1-9"
+  library.tell(["WANT alto atlas", "RECEIPT alto 0 1 atlas:0"])
+  expect library.card_of(1000) == "atlas 1, math 1-9"
+}
+
+test "a far village's lost pieces go first again, and a saved list stays as it was" {
+  var library = two_schools_after(["FAR alto yes"])
+  list = library.ask("LOAD 1 600 alto bajo")
+  expect carried(list) == "math 0-5"
+  next = library.ask("PLAN 600 alto bajo")
+  expect carried(next) == "math 6-9, poems 0-1" and next.has("DROP alto math 6-9 likely")
+  library.tell(["RECEIPT alto 1 1 math:0-3"])
+  expect library.card_of(600) == "math 4-9"
+  library.tell(["FAR alto no"])
+  expect library.ask("TRIP 1") == list
+  expect library.ask("LOAD 1 600 alto bajo") == list
+}
+
+test "a long wait gets half of what the far villages leave" {
+  var library = two_schools_after(["LOAD 1 100 alto", "LOAD 2 100 alto"])
+  library.tell(["BOOK tales 200 100", "WANT alto tales", "FAR bajo yes"])
+  expect library.card_of(850) == "bio 0-6, poems 0-1"
+  expect library.card_of(1150) == "bio 0-6, math 2-4, poems 0-1"
+  expect library.card_of(1250) == "bio 0-6, math 2-3, poems 0-1, tales 0-1"
+}
+
+test "a mark doesn't put awaited or overdue pieces before another book's missing ones" {
+  var library = two_schools_after(["FAR alto yes", "LOAD 1 1000 alto"])
+  library.now += day * each(0, 60)
+  expect library.card_of(850) == "bio 0-6, poems 0-1"
+}
+
+test "spare room pays no heed to a mark, even on equal dates" {
+  var library = two_schools_after(["LOAD 1 2000 alto bajo"])
+  (date, card) = each(("none", "bio 0-1, poems 0-1"), ("2027-02-01", "math 0-1, poems 0-1"))
+  library.tell(["DUE alto math {date}", "DUE bajo poems {date}"])
+  unmarked = library.ask("PLAN 400 bajo alto")
+  expect carried(unmarked) == card
+  library.tell(["FAR alto yes"])
+  expect library.ask("PLAN 400 bajo alto") == unmarked
+}
+
+// ## With dates
+
+test "a date never loses room to a far request with a later date, or with none" {
+  var library = two_schools_after(["FAR alto yes", "DUE bajo bio 2099-12-30"])
+  library.tell(["DUE alto math {each("none", "2099-12-31")}"])
+  expect library.card_of(650) == "bio 0-6"
+  expect library.card_of(1250) == "bio 0-6, math 0-5"
+}
+
+test "a far village's own date goes before its smaller books" {
+  var library = two_schools_after(["FAR bajo yes", "DUE bajo bio 2027-02-01"])
+  expect library.card_of(650) == "bio 0-6"
+}
+
+test "on equal dates, a far request goes first" {
+  var library = two_schools_after(["DUE alto math 2027-02-01", "DUE bajo bio 2027-02-01"])
+  library.tell(["FAR alto yes"])
+  expect library.card_of(1250) == "bio 0-1,6, math 0-9"
+}
+
+test "a far request goes before a date that's held" {
+  var library = two_schools_after(["FAR alto yes", "DUE bajo bio 2027-02-01", "LOAD 1 100 bajo"])
+  library.tell(["RECEIPT bajo 1 1 bio:none"])
+  expect library.card_of(1000) == "math 0-9"
 }

@@ -3,6 +3,7 @@ import bitset { BitSet }
 import ./books { Book }
 import ./card { Card }
 import ./dates { Due, DueDate }
+import ./far { FarMark }
 import ./names { Name }
 import ./past { Past }
 import ./receipts { Holding }
@@ -27,6 +28,7 @@ pub data Need {
   trips_waited: Size = 0,      // visits in a row that left it unfinished, and weren't all lost
   due: DueDate? = none,
   is_held: Bool = false,  // It has a date, but the school lost all that it was last left.
+  is_far: Bool = false,   // Its village is marked.
 }
 
 pub data DatedNeed { date: DueDate, village: Name, need: Need }
@@ -118,6 +120,7 @@ pub fn Need.new(
   title: Name,
   book: Book,
   due: Due?,
+  far_mark: FarMark?,
   newest: Holding?,
   past: Past,
   visits: [Visit],
@@ -176,6 +179,7 @@ pub fn Need.new(
   }
 
   need.is_held = due is some(dated) and lost_trip is some(trip) and trip > dated.last_trip
+  need.is_far = far_mark is not none
   need.awaited.remove_all(need.confirmed)
   need.overdue.retain_all(need.missing())
   need

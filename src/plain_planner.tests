@@ -10,6 +10,7 @@ pub data Wish {
   standings: List<Standing>,
   visits_waited: Int,
   date: Text?,  // as in 2027-03-01
+  is_far: Bool,
 }
 
 pub data Piece { title: Text, number: Int, size: Int }
@@ -42,8 +43,18 @@ fn Bag.dated_wishes(self) -> List<Wish> {
   turns.sorted().map(turn => @wishes[turn.2])
 }
 
-fn Bag.serve_dates(edit self, dated: [Wish], standing: Standing) {
-  for wish in dated {
+// The far wishes, in their turns. The bag has to be empty still.
+fn Bag.far_wishes(self) -> List<Wish> {
+  var turns = List<(Int, Int)>()
+  for at, wish in @wishes {
+    if wish.is_far { turns.push((total(@gap(wish, :absent)), at)) }
+  }
+
+  turns.sorted().map(turn => @wishes[turn.1])
+}
+
+fn Bag.serve_in_turn(edit self, line: [Wish], standing: Standing) {
+  for wish in line {
     for piece in @gap(wish, standing) {
       if wish.standings[piece.number] == standing and piece.size <= @room() { @pieces.push(piece) }
     }
@@ -88,12 +99,15 @@ fn Bag.add_loose_pieces(edit self, urgency: Standing) {
 pub fn choose(capacity: Int, wishes: [Wish]) -> List<Piece> {
   var bag = Bag { capacity, wishes }
   dated = bag.dated_wishes()
-  bag.serve_dates(dated, :absent)
+
+  // Far wishes head the line, and then each date moves ahead of any later date, or none.
+  line = bag.far_wishes() + dated.filter(wish => not wish.is_far)
+  bag.serve_in_turn(line.sorted_by(wish => wish.date else "never"), :absent)
   bag.serve_long_waits()
   bag.add_whole_books(:overdue)
   bag.add_loose_pieces(:absent)
   bag.add_loose_pieces(:overdue)
-  bag.serve_dates(dated, :awaited)
+  bag.serve_in_turn(dated, :awaited)
   bag.add_whole_books(:awaited)
   bag.add_loose_pieces(:awaited)
   bag.pieces

@@ -62,6 +62,7 @@ fn load_missing(capacity: ByteCount, wanted: [Need]) -> Card {
   claim result.has_all(load_dated(capacity, wanted))
 
   var load = load_dated(capacity, wanted)
+  serve_far(edit load, wanted)
   serve_longest_waits(edit load, wanted)
 
   missing = demands_for(wanted, need => need.missing())
@@ -125,7 +126,7 @@ fn load_dated(capacity: ByteCount, wanted: [Need]) -> Card {
   claim serves_dates_first(wanted, result)
 
   var load = Card(capacity)
-  turns = earliest_first(wanted)
+  turns = earliest_first(wanted, favors_far: true)
   for at, turn in turns {
     invariant has_only_wanted_books(wanted, load) and has_only_missing(wanted, load)
     invariant every later in turns[at..] { has_only_due_by(later.date, wanted, load) }
@@ -144,7 +145,7 @@ fn load_dated(capacity: ByteCount, wanted: [Need]) -> Card {
 fn repeat_dated(edit load: Card, wanted: [Need]) {
   claim adds_only_lacked(wanted, old load, load)
 
-  for turn in earliest_first(wanted) {
+  for turn in earliest_first(wanted, favors_far: false) {
     invariant adds_only_lacked(wanted, old load, load)
 
     need = wanted[turn.need]
@@ -152,8 +153,9 @@ fn repeat_dated(edit load: Card, wanted: [Need]) {
   }
 }
 
-// On equal dates, the request with less to send goes first. In a tie, the earlier request wins.
-fn earliest_first(wanted: [Need]) -> List<Turn> {
+// On equal dates, far requests go first if they're favored, and then the one with less to send. In
+// a tie, the earlier request wins.
+fn earliest_first(wanted: [Need], favors_far: Bool) -> List<Turn> {
   claim every turn in result { wanted.get(turn.need)?.planned_date() == turn.date }
   claim every index, need in wanted {
     if need.planned_date() is not none {
@@ -171,8 +173,18 @@ fn earliest_first(wanted: [Need]) -> List<Turn> {
     turns.push(Turn { date, bytes: need.book.size_of(need.surely_missing()), need: index })
   }
 
-  turns.sort_by(turn => (turn.date, turn.bytes))
+  turns.sort_by(turn => (turn.date, favors_far and not wanted[turn.need].is_far, turn.bytes))
   turns
+}
+
+// ## Far villages
+
+// Each far request in turn takes those of its surely missing pieces that fit.
+fn serve_far(edit load: Card, wanted: [Need]) {
+  far = wanted.filter(need => need.is_far)
+  for need in far.sorted_by(each => each.book.size_of(each.surely_missing())) {
+    add_pieces(edit load, Demand { title: need.title, book: need.book }, need.surely_missing())
+  }
 }
 
 // ## Long waits

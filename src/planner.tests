@@ -62,6 +62,7 @@ test "the longest wait gets half of the card" {
 fn need_for(wish: Wish) -> Need {
   book = Book { bytes: wish.sizes.sum(), piece_bytes: wish.sizes[0] }
   var made = Need { title: wish.title, book, confirmed: BitSet(), trips_waited: wish.visits_waited }
+  made.is_far = wish.is_far
   if wish.date is some(date) { made.due = dates.parse(date) }
   for piece, standing in wish.standings {
     match standing {
@@ -76,7 +77,7 @@ fn need_for(wish: Wish) -> Need {
 }
 
 // The sizes are small, so that ties and exact fits are common.
-fn random_wishes(edit rng: random.Rng) -> List<Wish> {
+fn random_wishes(edit rng: random.Rng, far_in_four: Int) -> List<Wish> {
   catalog = List.filled_by(4, _ => {
     size = 1 + rng.below(4)
     List.filled(rng.below(6), size) + [1 + rng.below(size)]
@@ -90,13 +91,15 @@ fn random_wishes(edit rng: random.Rng) -> List<Wish> {
     standings = catalog[book].map(_ => kinds[rng.below(2)])
     date: Text? = if rng.below(4) < dated_in_four { days[rng.below(3)] } else { none }
     visits_waited = rng.below(4)
-    Wish { title: "book-{book}", sizes: catalog[book], standings, visits_waited, date }
+    is_far = rng.below(4) < far_in_four
+    Wish { title: "book-{book}", sizes: catalog[book], standings, visits_waited, date, is_far }
   })
 }
 
 test "a card of any size is filled in the order that README.md gives" (seed: u64) {
   var rng = random.new(seed)
-  wishes = random_wishes(edit rng)
+  far_in_four = each(0, 1 + rng.below(4))
+  wishes = random_wishes(edit rng, far_in_four)
   for capacity in 1..=50 {
     load = fill_card(capacity, wishes.map(need_for))
     expected = plain_planner.choose(capacity, wishes)

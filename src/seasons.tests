@@ -29,6 +29,7 @@ type World {
   wanted: List<Place> = [],
   dates: Map<Place, Text> = Map(),
   trips_since_dated: Map<Place, List<Int>> = Map(),
+  far: Set<Text> = Set(),
   shelves: Map<Place, Set<Int>> = Map(),  // what the schools really have
   last_visit: Map<Text, Int> = Map(),
   calls: List<Call> = [],
@@ -116,7 +117,14 @@ fn World.wishes_of(self, village: Text) -> List<Wish> {
     (title, sizes) = catalog.first_where(book => book.0 == place.1) else panic("no such book")
     standings = List.filled_by(sizes.size, n => @standing(place, n))
     date: Text? = if @is_held(place) { none } else { @dates.get(place) }
-    Wish { title, sizes, standings, visits_waited: @visits_waited(place), date }
+    Wish {
+      title,
+      sizes,
+      standings,
+      visits_waited: @visits_waited(place),
+      date,
+      is_far: @far.has(village),
+    }
   })
 }
 
@@ -163,6 +171,7 @@ fn words_of(lines: [Text], start: Str) -> List<Text>? {
 
 fn World.check_status(edit self, village: Text) {
   lines = @library.ask("STATUS {village}")
+  expect (lines.last() == "FAR") == @far.has(village)
   for (title, sizes) in catalog {
     place = (village, title)
     line = words_of(lines, "WANTS {title} ")
@@ -302,6 +311,11 @@ fn World.set_date(edit self, place: Place, date: Text?) {
   if date is some(new_date) { @dates[place] = new_date } else { @dates.swap_remove(place) }
 }
 
+fn World.set_far(edit self, village: Text, is_far: Bool) {
+  @library.tell(["FAR {village} {if is_far { "yes" } else { "no" }}"])
+  if is_far { @far.add(village) } else { @far.swap_remove(village) }
+}
+
 fn World.take_random_step(edit self, edit rng: random.Rng) {
   place = (villages[rng.below(3)], catalog[rng.below(3)].0)
   match rng.below(16) {
@@ -344,12 +358,14 @@ test "every list is right, and once luck turns every school gets its books" (see
   world.library.tell(["VILLAGE elsewhere"])
   is_busy = rng.below(2) == 0
   has_dates = rng.below(3) > 0
+  has_marks = each(false, true)
   for _ in 0..80 {
     world.take_random_step(edit rng)
     if has_dates and rng.below(5) == 0 and rng.choice(world.wanted) is some(place) {
       world.set_date(copy place, dates.get(rng.below(dates.size + 1)))
     }
 
+    if has_marks and rng.below(8) == 0 { world.set_far(villages[rng.below(3)], rng.below(3) > 0) }
     if is_busy and rng.below(20) == 0 { world.ride_elsewhere(90 + rng.below(11)) }
     world.check_dues()
   }

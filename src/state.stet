@@ -206,7 +206,8 @@ fn State.need(self, village: Name, title: Name, visits: [Visit], timing: Timing)
 
   newest = @receipts.holding(village, title)
   due = @dues.get((village, title))
-  Need(title, @book(title), due, newest, @trips.past_of(village, title), visits, timing)
+  far_mark = @far_marks.get(village)
+  Need(title, @book(title), due, far_mark, newest, @trips.past_of(village, title), visits, timing)
 }
 
 // The dated requests that aren't confirmed in full, by date, village and title.
