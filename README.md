@@ -87,6 +87,8 @@ A visit whose pieces of a book were **all lost** ends that request's wait, so a 
 
 A dated request is **held** when the latest visit that left it a piece, and that a receipt has answered, was all lost. Missed visits don't count, nor do trips that were loaded before it got its present date. A held request keeps its date, but is planned as if it had none. A newer receipt can lift the hold, and after a repair you can lift it by changing the date. Sending the same date again changes nothing. A school that keeps only its latest visit's pieces is never held, and a large dated book there can take every card until you remove the date.
 
+A far village's request is held in the same way, counting the trips that were loaded since the village was marked. It's then planned as if the village weren't far, though STATUS still says `FAR` and the village's other books keep their place. After a repair, you can lift the hold with `FAR village no` and then `yes`. Sending `yes` again changes nothing. The same limit applies: a far school that keeps only its latest visit's pieces can take every card until you remove the mark.
+
 A visit is **judged one last time** as its trip is dropped, when 100 more have been loaded, and that verdict stands for waits and holds alike. If no receipt has answered it by then, it counts toward the wait even if it was all lost, and never decides a hold. So a school that keeps nothing can still take every card if its receipts take 100 trips to come. CANCEL its requests until it's repaired.
 
 ## What's proved

@@ -1,5 +1,5 @@
 // Far villages, as a reader sees them. The ticket's cases are among these.
-import ./helpers { carried, day, two_schools_after }
+import ./helpers { carried, day, Library, two_schools_after }
 
 // ## Marking a village
 
@@ -137,4 +137,61 @@ test "a far request goes before a date that's held" {
   var library = two_schools_after(["FAR alto yes", "DUE bajo bio 2027-02-01", "LOAD 1 100 bajo"])
   library.tell(["RECEIPT bajo 1 1 bio:none"])
   expect library.card_of(1000) == "math 0-9"
+}
+
+// ## A far school that loses its pieces
+
+const math_first = "math 0-3"
+const poems_first = "math 0-1, poems 0-1"
+
+// Trip 1 left pieces 0 to 3 of math at Alto, which lost them all.
+fn held_library() -> Library {
+  two_schools_after(["FAR alto yes", "LOAD 1 400 alto bajo", "RECEIPT alto 1 1 math:none"])
+}
+
+test "a held request is planned as if its village weren't far, though the mark stays" {
+  var library = held_library()
+  library.ride_elsewhere(2, each(0, 100))
+  library.tell([each("FAR alto yes", "VILLAGE alto", "WANT alto math")])
+  expect library.card_of(400) == poems_first
+  expect library.ask("STATUS alto") == [math_unsent, "FAR"]
+}
+
+test "a new mark, MISSED or a piece that's kept lifts a far request's hold" {
+  (lines, card) = each(
+    ("FAR alto no,FAR alto yes", math_first),
+    ("MISSED 1 alto", math_first),
+    ("RECEIPT alto 1 2 math:0", "math 1-4"),
+    ("LOAD 2 100 alto,RECEIPT alto 2 2 math:0", "math 1-4"),
+  )
+  var library = held_library()
+  for line in lines.split(',') { library.tell([line]) }
+  expect library.card_of(400) == card
+}
+
+test "a trip that was loaded before the mark doesn't hold it, whenever its receipt comes" {
+  var library = two_schools_after(["LOAD 1 400 alto", "FAR alto yes", "RECEIPT alto 1 1 math:none"])
+  expect library.card_of(400) == math_first
+}
+
+test "a far village's other books still go first" {
+  var library = held_library()
+  library.tell(["WANT alto bio"])
+  expect library.card_of(400) == "bio 0-3"
+}
+
+test "a date and a mark are held together, and lifted separately" {
+  var library = two_schools_after(["FAR alto yes", "DUE alto math 2027-02-01"])
+  library.tell(["LOAD 1 400 alto bajo", "RECEIPT alto 1 1 math:none"])
+  expect library.card_of(400) == poems_first
+  library.tell(["FAR alto no", "FAR alto yes"])
+  expect library.card_of(400) == math_first
+  expect library.ask("DUES") == ["DUE alto math 2027-02-01 1000 0 held"]
+}
+
+// README.md gives this limit.
+test "a far school that keeps only its latest visit's pieces isn't held" {
+  var library = two_schools_after(["FAR alto yes", "LOAD 1 400 alto bajo"])
+  library.tell(["RECEIPT alto 1 1 math:0-3", "LOAD 2 400 alto bajo", "RECEIPT alto 2 2 math:4-7"])
+  expect library.card_of(400) == math_first
 }

@@ -34,9 +34,11 @@ test "schools that keep nothing can't keep another school's books off the card" 
   })
 
   dated_in_four = each(0, 1 + rng.below(4))
+  far_in_four = each(0, 1 + rng.below(4))
   rng.shuffle(edit schools)
   for edit school in schools {
     library.tell(["VILLAGE {school.name}"])
+    if rng.below(4) < far_in_four { library.tell(["FAR {school.name} yes"]) }
     for _ in 0..=rng.below(2) {
       title = "book-{rng.below(piece_counts.size)}"
       library.tell(["WANT {school.name} {title}"])
@@ -70,7 +72,7 @@ test "nor can one that wants more large books than it has visits in 100 trips" {
   (book_count, trips_per_visit) = each((12, 10), (1, 101))
   date = each("none", "2027-03-01")
   var library = Library {}, lists = List<Text>()
-  library.tell(["VILLAGE alto", "VILLAGE bajo"])
+  library.tell(["VILLAGE alto", "VILLAGE bajo", "FAR alto {each("no", "yes")}"])
   titles = List.filled_by(book_count, n => "book-{n}")
   for title in titles {
     library.tell(["BOOK {title} 2000 100", "WANT alto {title}", "DUE alto {title} {date}"])

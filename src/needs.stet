@@ -28,7 +28,7 @@ pub data Need {
   trips_waited: Size = 0,      // visits in a row that left it unfinished, and weren't all lost
   due: DueDate? = none,
   is_held: Bool = false,  // It has a date, but the school lost all that it was last left.
-  is_far: Bool = false,   // Its village is marked.
+  is_far: Bool = false,   // Its village is marked, and the mark isn't held for this book.
 }
 
 pub data DatedNeed { date: DueDate, village: Name, need: Need }
@@ -109,6 +109,11 @@ pub fn lost_trip_after(lost_trip: Int?, trip: Int, fate: Fate) -> Int? {
   }
 }
 
+// A date or a mark is held only by a trip that was loaded after it was set.
+fn is_lost_after(lost_trip: Int?, last_trip: Size) -> Bool {
+  lost_trip is some(trip) and trip > last_trip
+}
+
 // A visit ends a wait unless it leaves the book unfinished. It has no outlook for a book that's
 // complete or isn't wanted.
 pub fn wait_after(trips_waited: Size, outlook: Outlook?) -> Size {
@@ -178,8 +183,8 @@ pub fn Need.new(
     }
   }
 
-  need.is_held = due is some(dated) and lost_trip is some(trip) and trip > dated.last_trip
-  need.is_far = far_mark is not none
+  need.is_held = due is some(dated) and is_lost_after(lost_trip, dated.last_trip)
+  need.is_far = far_mark is some(mark) and not is_lost_after(lost_trip, mark.last_trip)
   need.awaited.remove_all(need.confirmed)
   need.overdue.retain_all(need.missing())
   need

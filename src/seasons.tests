@@ -29,8 +29,8 @@ type World {
   wanted: List<Place> = [],
   dates: Map<Place, Text> = Map(),
   trips_since_dated: Map<Place, List<Int>> = Map(),
-  far: Set<Text> = Set(),
-  shelves: Map<Place, Set<Int>> = Map(),  // what the schools really have
+  trips_since_marked: Map<Text, List<Int>> = Map(),  // for each far village
+  shelves: Map<Place, Set<Int>> = Map(),             // what the schools really have
   last_visit: Map<Text, Int> = Map(),
   calls: List<Call> = [],
   written: List<Receipt> = [],
@@ -91,6 +91,7 @@ fn World.fate(self, call: Call) -> Fate {
 fn World.count_trip(edit self) {
   @trip += 1
   for _, edit trips in @trips_since_dated { trips.push(@trip) }
+  for _, edit trips in @trips_since_marked { trips.push(@trip) }
   for at in 0..@calls.size {
     if @calls[at].trip == @trip - 100 { @calls[at].last_verdict = @fate(@calls[at]) }
   }
@@ -107,7 +108,14 @@ fn World.visits_waited(self, place: Place) -> Int {
 }
 
 fn World.is_held(self, place: Place) -> Bool {
-  trips = @trips_since_dated.get(place) else return false
+  @trips_since_dated.get(place) is some(trips) and @has_lost_latest(place, trips)
+}
+
+fn World.is_far(self, place: Place) -> Bool {
+  @trips_since_marked.get(place.0) is some(trips) and not @has_lost_latest(place, trips)
+}
+
+fn World.has_lost_latest(self, place: Place, trips: [Int]) -> Bool {
   calls = @calls.filter(call => call.place == place and trips.has(call.trip))
   calls.map(call => @fate(call)).last_where(fate => fate is not :undecided) == :all_lost
 }
@@ -123,7 +131,7 @@ fn World.wishes_of(self, village: Text) -> List<Wish> {
       standings,
       visits_waited: @visits_waited(place),
       date,
-      is_far: @far.has(village),
+      is_far: @is_far(place),
     }
   })
 }
@@ -171,7 +179,7 @@ fn words_of(lines: [Text], start: Str) -> List<Text>? {
 
 fn World.check_status(edit self, village: Text) {
   lines = @library.ask("STATUS {village}")
-  expect (lines.last() == "FAR") == @far.has(village)
+  expect (lines.last() == "FAR") == @trips_since_marked.has(village)
   for (title, sizes) in catalog {
     place = (village, title)
     line = words_of(lines, "WANTS {title} ")
@@ -313,7 +321,8 @@ fn World.set_date(edit self, place: Place, date: Text?) {
 
 fn World.set_far(edit self, village: Text, is_far: Bool) {
   @library.tell(["FAR {village} {if is_far { "yes" } else { "no" }}"])
-  if is_far { @far.add(village) } else { @far.swap_remove(village) }
+  if not is_far { @trips_since_marked.swap_remove(village) }
+  if is_far and not @trips_since_marked.has(village) { @trips_since_marked[village] = [] }
 }
 
 fn World.take_random_step(edit self, edit rng: random.Rng) {

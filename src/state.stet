@@ -89,9 +89,8 @@ pub fn State.add_village(edit self, village: Name) {
 pub fn State.set_far(edit self, village: Name, is_far: Bool) {
   if not @villages.has(village) { fail Rejection.unknown_village }
   if not is_far { return @far_marks.remove(village) }
-  if not @is_far(village) {
-    @far_marks.insert(village, FarMark { last_trip: @trips.last })
-  }
+  if @is_far(village) { return }  // A repeated FAR mustn't lift a hold.
+  @far_marks.insert(village, FarMark { last_trip: @trips.last })
 }
 
 pub fn State.is_far(self, village: Name) -> Bool { @far_marks.has(village) }
