@@ -437,3 +437,35 @@ test "when DUE and CANCEL arrive at once, no date outlives its request" {
     expect send("reader", "DUES") == ok(["DUE bajo bio 2027-04-01 650 0 open"])
   })
 }
+
+// ## Far villages
+
+test "a far request's place and its hold survive a power cut" {
+  with_two_schools(["DUE alto math none", "FAR alto yes", "FAR alto yes"], () => {
+    power_loss()
+    start([])
+    sign_in("again")
+    expect send("again", "LOAD 1 1000 alto bajo").contains("\nCARRY math 0-9 1000\n")
+    expect send("again", "RECEIPT alto 1 1 math:none") == "OK 1\nBOOK math recorded"
+
+    power_loss()
+    start([])
+    sign_in("last")
+    expect send("last", "FAR alto yes") == "OK 0"
+    expect send("last", "PLAN 1000 alto bajo").contains("\nCARRY math 0 100\n")
+  })
+}
+
+test "when FAR arrives at once with other changes to its village, every change is kept" {
+  with_a_trip(() => {
+    requests = ["FAR plato yes", "WANT plato atlas", "VILLAGE plato", "FAR cerro no"]
+    for n in 0..requests.size { sign_in("reader-{n}") }
+    replies = simulate(only: [], () => {
+      tasks.map_index(requests.size, n => send("reader-{n}", requests[n]))
+    })
+
+    expect replies.all(reply => reply == "OK 0")
+    expect send("reader", "STATUS plato") == ok([poems_sent, atlas_unsent, "FAR"])
+    expect send("reader", "STATUS cerro") == ok([])
+  })
+}

@@ -96,6 +96,29 @@ def check_dates(reader):
     assert [line.split()[4] for line in dues] == ["0"] * 2_000 + ["500000"] * 8_000
 
 
+def check_far(reader):
+    """With every village far, equal requests go by the route's order once the dates are served."""
+    for village in VILLAGES:
+        reader.ask(f"FAR {village} yes")
+    assert reader.ask(f"STATUS {ROUTE[0]}")[1_000:] == ["FAR"]
+
+    # The first ten stops' dates cover every book, so two of those stops give theirs up.
+    for stop in (1, 9):
+        for title in BOOKS[stop::10]:
+            reader.ask(f"DUE {ROUTE[stop]} {title} none")
+    route = [ROUTE[9]] + ROUTE[:9] + ROUTE[10:]
+    for stop, village in enumerate(ROUTE):
+        titles = BOOKS[stop % 10 :: 10]
+        for at in range(0, len(titles), 500):
+            holdings = " ".join(f"{title}:0-499" for title in titles[at : at + 500])
+            reader.ask(f"RECEIPT {village} 103 3 {holdings}")
+
+    # Stop 1's books are left behind, though more villages want them than stop 9's.
+    lines = reader.ask(f"LOAD 104 4500000000 {' '.join(route)}")
+    carried = {line.split()[1] for line in lines if line.startswith("CARRY ")}
+    assert carried == set(BOOKS) - set(BOOKS[1::10]), len(carried)
+
+
 def seconds_to_plan_nothing(reader):
     """These villages have no requests and no visits. Taking the best of five leaves out noise."""
     times = []
@@ -146,6 +169,7 @@ try:
     assert with_100_trips < with_no_trips + 0.02, (with_no_trips, with_100_trips)
 
     check_dates(reader)
+    check_far(reader)
 
     server.terminate()
     assert server.wait(30) == 0
