@@ -99,17 +99,18 @@ A visit is **judged one last time** as its trip is dropped, when 100 more have b
 - The outlook is `finishes` exactly when each piece is on that village's receipt or on the card, and `unfinished` exactly when some other piece isn't even awaited.
 - An unconfirmed piece is awaited exactly when a kept trip had it for that village, didn't miss the village, is dated within the patience of now, and has no receipt for that book from it or a later trip. That goes for STATUS too.
 
-**Of the planner,** given the route's requests: some stop lacks each piece that it loads, and awaited pieces get only the room in which no missing piece fits. If a dated request isn't held, a piece of it that's missing and not overdue is left behind only if it doesn't fit beside the card's other such pieces, for that date and earlier ones.
+**Of the planner,** given the route's requests: some stop lacks each piece that it loads, and awaited pieces get only the room in which no missing piece fits. If a dated request isn't held, a piece of it that's missing and not overdue is left behind only if it doesn't fit beside the card's other such pieces, for that date and earlier ones. If a far request isn't held, such a piece of it is left behind only if it doesn't fit beside the card's other such pieces, for dated or far requests that aren't held.
 
 **Of a request's wait,** given its kept visits in order, its newest receipt and its wait before those visits: it's exactly the number of visits in a row, up to the latest, that left the book unfinished and weren't all lost.
 
-**Of a hold,** given the request's date, its kept visits in order, its newest receipt and the verdict on the visits before those: it's held exactly when the latest answered visit that left it a piece was all lost, and was loaded after it got that date.
+**Of a hold,** given the request's date, its kept visits in order, its newest receipt and the verdict on the visits before those: it's held exactly when the latest answered visit that left it a piece was all lost, and was loaded after it got that date. Given its village's mark, the same goes for a far request and the trips loaded after that mark.
 
 **Of commands:**
 - What a village has confirmed of a book changes only by a RECEIPT from that village, with a newer trip and serial, and then to just what that receipt lists for the book.
 - A RECEIPT that names each book once is accepted exactly when its village, books and pieces exist, its trip isn't still to come, and it doesn't contradict the receipt on record with the same trip and serial. It's then believed about each book for which it's newer.
 - A PLAN, or a LOAD of the next trip, is accepted if its villages and the books that they want exist. LOAD records the plan that it returns. A repeated LOAD changes nothing, and if it's accepted, it returns the recorded plan.
 - An accepted DUE sets or removes just that request's date, and the same date again leaves it as it was. An accepted CANCEL removes just that request's date.
+- FAR is accepted exactly when its village exists. It sets or removes just that village's mark, and `yes` again leaves the mark as it was. No other command changes a mark.
 - MISSED marks just that stop of that trip. Only it and LOAD change the trips.
 - No request is carried out before a valid token, and no command succeeds unless the store reports that it was saved.
 
@@ -121,7 +122,8 @@ The proofs begin at a parsed request, and end before the reply is written as tex
 - Reading requests, writing replies, and passing each request, the time and the patience to the proved functions.
 - What BOOK, VILLAGE and WANT record, that CANCEL withdraws the request, when DUE is refused, a receipt that names a book twice, and that the store discards a change that's refused partway.
 - The rest of the order of choice, including what a wait is counted from, which pieces are overdue, and that both outlast the kept trips. The planner is compared with a plain one on random requests, and through whole seasons of lost pieces, missed stops and late receipts.
-- The last judging of a visit, what a hold is worked out from, and the SHORT and DUES lines.
-- That schools that keep nothing don't keep another school's books off the card, with dates or without, on random routes of up to 100 trips and on two longer ones.
+- The last judging of a visit, what a hold is worked out from, finding each stop's mark, and the SHORT, DUES and FAR lines.
+- That marks change nothing on a route with no far village.
+- That schools that keep nothing don't keep another school's books off the card, with dates and far marks or without, on random routes of up to 100 trips and on two longer ones.
 - That each kind of change survives a crash or a power cut once it's acknowledged, is made whole or not at all, and can be sent again. Other tests have several readers call at once.
 - The quotas, at which test/largest.py runs the built server.

@@ -24,6 +24,7 @@ pub fn run(edit state: State, command: Command, timing: Timing) -> List<Text> {
   // **Only a receipt counts as a delivery.** No other command changes what's confirmed.
   claim if command is not :receipt(_, _) { identical(state.receipts, old state.receipts) }
   claim if command is not :load(_, _) | :missed(_, _) { identical(state.trips, old state.trips) }
+  claim if command is not :far(_, _) { identical(state.far_marks, old state.far_marks) }
 
   // **An old receipt never undoes newer knowledge.** What a village has confirmed of a book can
   // change only to what a newer receipt from that village says of that book.

@@ -153,6 +153,12 @@ pub fn Need.new(
       and lost_trip_of(past.lost_trip, visits, title, newest) is some(trip)
       and trip > dated.last_trip)
 
+  // A far village's request keeps its place, unless such a visit was loaded after the mark.
+  claim result.is_far
+    == (far_mark is some(mark)
+      and not (lost_trip_of(past.lost_trip, visits, title, newest) is some(trip)
+        and trip > mark.last_trip))
+
   confirmed = newest?.pieces else BitSet()
   var need = Need { title, book, confirmed, trips_waited: past.trips_waited, due: due?.date }
   var lost_trip = past.lost_trip

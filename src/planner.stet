@@ -35,6 +35,9 @@ pub fn fill_card(capacity: ByteCount, wanted: [Need]) -> Card {
   // **A date that isn't held never loses room to a later date, or to a request with none.**
   claim serves_dates_first(wanted, result)
 
+  // **A far request loses room only to dates and to other far requests.**
+  claim serves_far_early(wanted, result)
+
   var load = load_missing(capacity, wanted)
 
   // Spare room costs nothing, so it carries awaited pieces again, in case they were lost.
@@ -60,6 +63,7 @@ fn load_missing(capacity: ByteCount, wanted: [Need]) -> Card {
   }
 
   claim result.has_all(load_dated(capacity, wanted))
+  claim serves_far_early(wanted, result)
 
   var load = load_dated(capacity, wanted)
   serve_far(edit load, wanted)
@@ -124,11 +128,13 @@ fn load_dated(capacity: ByteCount, wanted: [Need]) -> Card {
   claim result.capacity == capacity
   claim has_only_wanted_books(wanted, result) and has_only_missing(wanted, result)
   claim serves_dates_first(wanted, result)
+  claim has_only_dated_or_far(wanted, result)
 
   var load = Card(capacity)
   turns = earliest_first(wanted, favors_far: true)
   for at, turn in turns {
     invariant has_only_wanted_books(wanted, load) and has_only_missing(wanted, load)
+    invariant has_only_dated_or_far(wanted, load)
     invariant every later in turns[at..] { has_only_due_by(later.date, wanted, load) }
     invariant every done in turns[..at] { has_had_turn(wanted[done.need], done.date, wanted, load) }
 
@@ -179,12 +185,44 @@ fn earliest_first(wanted: [Need], favors_far: Bool) -> List<Turn> {
 
 // ## Far villages
 
+// A far request's place in line, with the bytes that it has to send and its index in `wanted`.
+data FarTurn { bytes: Int, need: Size }
+
 // Each far request in turn takes those of its surely missing pieces that fit.
 fn serve_far(edit load: Card, wanted: [Need]) {
-  far = wanted.filter(need => need.is_far)
-  for need in far.sorted_by(each => each.book.size_of(each.surely_missing())) {
+  proved require has_only_wanted_books(wanted, load) and has_only_dated_or_far(wanted, load)
+
+  claim is_far_turn(wanted, load)
+  claim load.has_all(old load) and load.capacity == old load.capacity
+
+  turns = smallest_far_first(wanted)
+  for at, turn in turns {
+    invariant has_only_wanted_books(wanted, load) and has_only_dated_or_far(wanted, load)
+    invariant every done in turns[..at] { has_no_room_for(wanted[done.need], load) }
+
+    need = wanted[turn.need]
     add_pieces(edit load, Demand { title: need.title, book: need.book }, need.surely_missing())
   }
+}
+
+// In a tie, the earlier request wins.
+fn smallest_far_first(wanted: [Need]) -> List<FarTurn> {
+  claim every turn in result { wanted.get(turn.need)?.is_far == true }
+  claim every index, need in wanted {
+    if need.is_far {
+      any turn in result { turn.need == index }
+    }
+  }
+
+  var turns = List<FarTurn>()
+  for index, need in wanted {
+    if need.is_far {
+      turns.push(FarTurn { bytes: need.book.size_of(need.surely_missing()), need: index })
+    }
+  }
+
+  turns.sort_by(turn => turn.bytes)
+  turns
 }
 
 // ## Long waits
@@ -416,6 +454,40 @@ spec fn has_had_turn(need: Need, date: DueDate, wanted: [Need], load: Card) -> B
 spec fn serves_dates_first(wanted: [Need], load: Card) -> Bool {
   every need in wanted {
     if not need.is_held and need.due is some(date) { has_had_turn(need, date, wanted, load) }
+  }
+}
+
+spec fn has_only_dated_or_far(wanted: [Need], load: Card) -> Bool {
+  every title: Name, piece: Int {
+    if load.has(title, piece) {
+      any need in wanted {
+        need.title == title
+          and (need.is_far or (need.due is not none and not need.is_held))
+          and need.surely_misses(piece)
+      }
+    }
+  }
+}
+
+spec fn has_no_room_for(need: Need, load: Card) -> Bool {
+  every piece: Int {
+    if need.surely_misses(piece) { not load.can_add(need.title, need.book, piece) }
+  }
+}
+
+// Whether `part` has only what dated or far requests surely miss, and even so has no room for
+// another of the pieces that a far request surely misses.
+spec fn is_far_turn(wanted: [Need], part: Card) -> Bool {
+  has_only_wanted_books(wanted, part)
+    and has_only_dated_or_far(wanted, part)
+    and every need in wanted {
+      if need.is_far { has_no_room_for(need, part) }
+    }
+}
+
+spec fn serves_far_early(wanted: [Need], load: Card) -> Bool {
+  any part: Card {
+    is_far_turn(wanted, part) and part.capacity == load.capacity and load.has_all(part)
   }
 }
 

@@ -25,7 +25,7 @@ data Village { wants: List<Name> = [] }
 pub type State {
   books: store.Table<Name, Book> = store.Table(max_rows: max_books),
   villages: store.Table<Name, Village> = store.Table(max_rows: max_villages),
-  far_marks: store.Table<Name, FarMark> = store.Table(max_rows: max_villages),
+  pub readonly far_marks: store.Table<Name, FarMark> = store.Table(max_rows: max_villages),
   dues: store.Table<(Name, Name), Due> = store.Table(max_rows: max_dues),  // by village and title
   pub readonly receipts: Receipts = Receipts(),
   pub readonly trips: Trips = Trips(),
@@ -87,6 +87,18 @@ pub fn State.add_village(edit self, village: Name) {
 }
 
 pub fn State.set_far(edit self, village: Name, is_far: Bool) {
+  spec before = (old @far_marks).row(village)
+
+  claim succeeds == ((old @villages).row(village) is not none)
+  claim if succeeds { (@far_marks.row(village) is not none) == is_far }
+  claim @far_marks.differs_only_at(old @far_marks, village)
+  claim identical(self, State { ..old self, far_marks: @far_marks })
+
+  // Only later trips can hold a new mark, and marking a far village again changes nothing.
+  claim if succeeds and @far_marks.row(village) is some(mark) {
+    if before is not none { before == mark } else { mark.last_trip == @trips.last }
+  }
+
   if not @villages.has(village) { fail Rejection.unknown_village }
   if not is_far { return @far_marks.remove(village) }
   if @is_far(village) { return }  // A repeated FAR mustn't lift a hold.
