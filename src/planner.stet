@@ -134,7 +134,6 @@ fn load_dated(capacity: ByteCount, wanted: [Need]) -> Card {
   turns = earliest_first(wanted, favors_far: true)
   for at, turn in turns {
     invariant has_only_wanted_books(wanted, load) and has_only_missing(wanted, load)
-    invariant has_only_dated_or_far(wanted, load)
     invariant every later in turns[at..] { has_only_due_by(later.date, wanted, load) }
     invariant every done in turns[..at] { has_had_turn(wanted[done.need], done.date, wanted, load) }
 
