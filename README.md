@@ -97,18 +97,23 @@ A visit is **judged one last time** as its trip is dropped, when 100 more have b
 - If a stop wants a piece and hasn't confirmed it, that piece is left behind only if it doesn't fit in the room that's left.
 - Each stop has a drop for just the books that it wants and hasn't confirmed in full. The drop is every piece of that book on the card that isn't on that village's newest receipt.
 - The outlook is `finishes` exactly when each piece is on that village's receipt or on the card, and `unfinished` exactly when some other piece isn't even awaited.
-- An unconfirmed piece is awaited exactly when a kept trip had it for that village, didn't miss the village, is dated within the patience of now, and has no receipt for that book from it or a later trip. That goes for STATUS too.
+- An unconfirmed piece is awaited exactly when one of the last 100 trips had it for that village, and that trip is still waited for. That means that it didn't miss the village, it's dated within `--patience-days` of now, and no receipt for the book has come from it or a later trip. That goes for STATUS too.
 
-**Of the planner,** given the route's requests: some stop lacks each piece that it loads, and awaited pieces get only the room in which no missing piece fits. If a dated request isn't held, a piece of it that's missing and not overdue is left behind only if it doesn't fit beside the card's other such pieces, for that date and earlier ones. If a far request isn't held, such a piece of it is left behind only if it doesn't fit beside the card's other such pieces, for dated or far requests that aren't held.
+**Of the order of choice:**
+- Some stop lacks each piece that's chosen, and awaited pieces get only the room in which no missing piece fits.
+- A dated request loses room only to requests with the same date or an earlier one.
+- A far request loses room only to dated requests, whatever their dates, and to other far requests.
 
-**Of a request's wait,** given its kept visits in order, its newest receipt and its wait before those visits: it's exactly the number of visits in a row, up to the latest, that left the book unfinished and weren't all lost.
+The last two cover a request that isn't held, and only its missing pieces that aren't overdue. Such a piece is still skipped if it's too large for the room that those other requests and its own pieces leave. All three are proved of the planner alone, given which requests are far or held and which pieces are overdue. Working those out, and putting the planner's choice in the list, are only tested.
 
-**Of a hold,** given the request's date, its kept visits in order, its newest receipt and the verdict on the visits before those: it's held exactly when the latest answered visit that left it a piece was all lost, and was loaded after it got that date. Given its village's mark, the same goes for a far request and the trips loaded after that mark.
+**Of waits and holds,** once a request's visits have been found and put in order, and those that are no longer kept have been summed up:
+- Its wait is exactly the number of visits in a row, up to the latest, that left the book unfinished and weren't all lost.
+- Its date is held exactly when the latest answered visit that left it a piece was all lost, and was loaded after the date was set. The same goes for its village's far mark.
 
 **Of commands:**
-- What a village has confirmed of a book changes only by a RECEIPT from that village, with a newer trip and serial, and then to just what that receipt lists for the book.
+- What a village has confirmed of a book changes only by a newer RECEIPT from that village, and then to just what that receipt lists for the book. Newer means a higher trip, or the same trip and a higher serial.
 - A RECEIPT that names each book once is accepted exactly when its village, books and pieces exist, its trip isn't still to come, and it doesn't contradict the receipt on record with the same trip and serial. It's then believed about each book for which it's newer.
-- A PLAN, or a LOAD of the next trip, is accepted if its villages and the books that they want exist. LOAD records the plan that it returns. A repeated LOAD changes nothing, and if it's accepted, it returns the recorded plan.
+- A PLAN, or a LOAD of the next trip, gets a plan if its villages and the books that they want exist. LOAD records the plan that it returns. A repeated LOAD changes nothing, and if it's accepted, it returns the recorded plan.
 - An accepted DUE sets or removes just that request's date, and the same date again leaves it as it was. An accepted CANCEL removes just that request's date.
 - FAR is accepted exactly when its village exists. It sets or removes just that village's mark, and `yes` again leaves the mark as it was. No other command changes a mark.
 - MISSED marks just that stop of that trip. Only it and LOAD change the trips.
@@ -116,7 +121,11 @@ A visit is **judged one last time** as its trip is dropped, when 100 more have b
 
 **Of every change to the saved data,** and checked again at run time: a receipt gives way only to a newer one, and none is from a trip that's still to come. No book is cut again, and no book or village is removed. No trip's number is used twice, and a trip keeps its list, date and missed stops until 100 more have been loaded.
 
-The proofs begin at a parsed request, and end before the reply is written as text. They don't rule out a panic, a request that never ends or a change that the store can't save, and they assume that the store and the token check work as documented. They take a reader's word for which village wrote a receipt, and when. They don't say that a request ever gets its turn.
+**Where the proofs stop:**
+- They cover neither reading a request nor writing its reply. Except for RECEIPT, they also leave out the step that hands a request to the code for that command.
+- They don't rule out a panic, a request that never ends, or a change that the store can't save. In a very large library, the store can refuse every new LOAD (bug 2 in REVIEWS.md).
+- They don't say that a request ever gets its turn. One whose pieces are overdue may never get it (bug 1 in REVIEWS.md).
+- They take a reader's word for which village wrote a receipt, and when, and they assume that the store and the token check work as documented.
 
 ## What's only tested
 - Reading requests, writing replies, and passing each request, the time and the patience to the proved functions.
@@ -124,6 +133,6 @@ The proofs begin at a parsed request, and end before the reply is written as tex
 - The rest of the order of choice, including what a wait is counted from, which pieces are overdue, and that both outlast the kept trips. The planner is compared with a plain one on random requests, and through whole seasons of lost pieces, missed stops and late receipts.
 - The last judging of a visit, what a hold is worked out from, finding each stop's mark, and the SHORT, DUES and FAR lines.
 - That marks change nothing on a route with no far village.
-- That schools that keep nothing don't keep another school's books off the card, with dates and far marks or without, on random routes of up to 100 trips and on two longer ones.
+- That schools that keep nothing don't keep another school's books off the card, with dates and far marks or without, on random routes of up to 100 trips and on two longer ones. The rule can fail if the other school's pieces are overdue, and these tests don't ask that such pieces go again.
 - That each kind of change survives a crash or a power cut once it's acknowledged, is made whole or not at all, and can be sent again. Other tests have several readers call at once.
 - The quotas, at which test/largest.py runs the built server.
