@@ -46,3 +46,34 @@ README.md or NOTES.md already names each of these. I ran them all, and each coul
 - **Callers.** Wrong and missing tokens, eight readers racing LOADs and receipts, and a second server on the same data, which is refused.
 - **The data folder,** through a link, and with each file cut, damaged or removed. The server kept the data or refused to start, except that after a kill it drops a cut last record, and logs that. If the folder is swapped for a copy while the server runs, later changes are answered OK with no warning, and aren't in the copy. I count both as the store's ways.
 - **Speed.** With 32 far stops, 1,000 books each, 10,000 dates and 100 kept trips, PLAN took 4.3 s and LOAD 4.9 s. NOTES.md says 2 to 4.
+
+## 2027-01-08, a second review, at 9d6ae63
+I looked where the first review didn't, and found one small bug. The code hasn't changed, so the two above still stand. Gaps 1 and 2 below could hurt a school more than the new bug could. Unless it says otherwise, each case starts from the ticket's books, villages and requests.
+
+### Bug
+**3. A MISSED that's sent by mistake can cost a dated book its place, which NOTES.md rules out.**
+
+    DUE alto math 2027-03-01
+    LOAD 1 400 alto bajo
+    LOAD 2 400 alto bajo
+    RECEIPT alto 2 1 math:4-7
+    MISSED 2 alto
+
+- **Right answer:** the date stays `open`, and `PLAN 600 alto bajo` carries math 0-3,8-9 and finishes the book, as it did before the MISSED. NOTES.md says that at worst a MISSED "has pieces carried twice, and miscounts a wait".
+- **What it did:** DUES said `held`, and the plan carried bio 0-2, poems 0-1 and only math 0. `RECEIPT alto 2 2 math:4-7` didn't lift the hold.
+- The program follows README.md's "Missed visits don't count", so the promise may be what's wrong.
+
+### For the owner to decide
+Each of these follows from README.md as it's written. I ran them all.
+1. **Once a receipt is 60 days late, neither a mark nor a date helps those pieces.** A far school's visits are about 91 days apart, so by default this happens whenever its receipt waits for the next visit. After `FAR alto yes`, `DUE alto math 2027-03-01`, `LOAD 1 1000 alto bajo` and 91 days, `LOAD 2 850 alto bajo` has nothing for Alto, while DUES says `open`. **So bug 1 needs neither a full disk nor 100 trips.** When a sound Bajo asked only for two new 500-byte books before each 1,000-byte card, far Alto's unanswered math was on none of the next 40 cards, over ten years.
+2. **A far school with a full disk takes every card while it keeps asking for books,** since each book is held separately. On a fresh server, Bajo wants only poems, and Alto is far. Before each `LOAD n 1000 bajo alto`, Alto asks for one more book, cut as `2000 100`. After it, both schools report `none` of everything. Poems was on none of 500 cards, though without the mark it's on the first. Dates in place of the mark do the same. With just 12 such books, asked for at the start, poems first goes on trip 13, or on trip 25 if Alto's receipts are one trip late. Rule 7's "forever" permits this, as the quotas would end it.
+3. **A new request can be held from the start, by a canceled one's loss.** Send `FAR alto yes`, `LOAD 1 100 alto`, `RECEIPT alto 1 1 math:none` and `CANCEL alto math`. Alto then shows that its disk works, with `WANT alto poems`, `LOAD 2 200 alto` and `RECEIPT alto 2 2 poems:0-1`. After `WANT alto math`, `PLAN 850 alto bajo` has no math, and STATUS shows no hold.
+4. **A wiped school's book is held, though no copy ever failed.** Send `FAR alto yes`, `DUE alto math 2027-03-01`, `LOAD 1 1000 alto`, `RECEIPT alto 1 1 math:0-9`, `LOAD 2 1000 alto` and `RECEIPT alto 2 2 math:none`. Trip 1 now counts as all lost, so both the date and the mark are held, and `PLAN 850 alto bajo` has no math.
+5. **A far or dated stop that the donkey keeps missing takes every card, while it's left on the route.** With Alto far, or its math dated, I sent `LOAD n 600 bajo alto` and `MISSED n alto` 200 times. Bajo answered each visit, and got nothing.
+
+### What else I tried, with no bug found
+- **The clock,** in scenes that I didn't commit. A minute before the patience runs out and just after, and trips loaded with the clock ten years fast or slow and then put right. PLAN and LOAD agreed.
+- **Old data.** I built the server at each of the three earlier saved layouts, and played eight random seasons of 40 or 130 trips on each. Today's build opened them all, after a kill or a clean stop, gave the same TRIPS, TRIP and STATUS replies, and ran 120 more trips. On routes with no far village, its replies matched those of the build before FAR. Each old build refused to open data that had a mark.
+- **Starvation, with no model of the planner.** 2,000 random seasons (24,553 trips) had fixed requests, pieces as large as the card, several routes, missed stops, receipts up to 12 trips late, dates, marks, and disks that were full or filled up. Every sound school had its books by trip 93.
+- **Batches and failures.** 5,000 commands and then a half-close, a blank line in a batch, a hang-up before LOAD's reply, and 32 seconds of PLANs sent at once. After a refused disk write, and after SIGTERM during a large LOAD, the reply was `ERR down`, and sending it again worked.
+- **Speed.** With 64-byte titles, 32 far stops that each lack different pieces of 1,000 books, 10,000 dates and 100 kept trips, PLAN took up to 6.2 s and LOAD 6.1 s. NOTES.md says 2 to 4, and the cutoff is 10. A restart took 3 s, and memory peaked at 1.1 GB.
