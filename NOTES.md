@@ -1,10 +1,5 @@
 # Notes
 
-## Open questions
-The ticket puts far villages before all others. That would break rules 9 and 7, which it doesn't name, so they win where they clash with it.
-- **Should a far village go before another village's date?** For now it doesn't (rule 9). It goes first among equal dates, and before every request that has no date or a held one. So large dated books elsewhere can still fill the card on one of its few visits.
-- **Is one lost visit enough for a far request to lose its place?** A far school with a full disk would otherwise take every card (rule 7). For now its request is held just as a date is, until the school keeps a piece or is unmarked and marked again. So one failed copy can cost it its place at the next visit, and no reply shows this hold.
-
 ## Rules that must always hold
 1. The load never exceeds the card.
 2. A piece that several villages want takes space once.
@@ -12,10 +7,12 @@ The ticket puts far villages before all others. That would break rules 9 and 7, 
 4. An old receipt that arrives late never undoes newer knowledge.
 5. A school is promised a whole book only if every piece is on its receipt or on the card.
 6. Nothing that the server answered OK is lost in a power cut, and sending it again does no harm, unless it's a WANT, CANCEL, DUE or FAR that another reader has since overruled.
-7. A school that keeps nothing, and says so before its trips are dropped, can't keep another school's book off the card forever, with dates and far marks or without.
+7. A school that keeps nothing, and says so before its trips are dropped, can't keep another school's book off the card forever, even if that book is overdue, unless the owner keeps giving it new dates or marks.
 8. Where no piece is ever lost, the rule on lost visits changes no list.
-9. A dated request that isn't held never loses room for a missing piece that isn't overdue to an undated request, or to a later date.
+9. A dated request that isn't held never loses room for a missing piece that isn't overdue to an undated request, even a far one, or to a later date.
 10. Far marks change no list for a route that has no far village.
+11. One visit that's all lost is enough to hold a far request.
+12. Within the quotas, the next trip can always be loaded.
 
 ## Other rules
 - A request stands until it's canceled, even once the book is confirmed. A newer receipt can take pieces back, and they're then sent again.
