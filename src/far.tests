@@ -154,7 +154,26 @@ test "a held request is planned as if its village weren't far, though the mark s
   library.ride_elsewhere(2, each(0, 100))
   library.tell([each("FAR alto yes", "VILLAGE alto", "WANT alto math")])
   expect library.card_of(400) == poems_first
-  expect library.ask("STATUS alto") == [math_unsent, "FAR"]
+  expect library.ask("STATUS alto") == ["{math_unsent} far-held", "FAR"]
+}
+
+test "STATUS shows a mark's hold after any date, and DUES shows only the date's" {
+  var library = two_schools_after(["FAR alto yes", "LOAD 1 100 alto", "RECEIPT alto 1 1 math:none"])
+  expect library.ask("STATUS alto") == ["{math_unsent} far-held", "FAR"]
+  library.tell(["DUE alto math 2027-03-01"])
+  expect library.ask("STATUS alto") == ["{math_unsent} due 2027-03-01 far-held", "FAR"]
+  expect library.ask("DUES") == ["DUE alto math 2027-03-01 1000 0 open"]
+  library.tell(["FAR alto no"])
+  expect library.ask("STATUS alto") == ["{math_unsent} due 2027-03-01"]
+}
+
+test "a book that's confirmed in full isn't shown as far-held" {
+  var library = held_library()
+  library.ride_elsewhere(2, 100)
+  library.tell(["RECEIPT alto 1 2 math:0-8"])
+  expect library.ask("STATUS alto")[0] == "WANTS math confirmed 0-8 awaited none missing 9 far-held"
+  library.tell(["RECEIPT alto 1 3 math:0-9"])
+  expect library.ask("STATUS alto")[0] == "WANTS math confirmed 0-9 awaited none missing none"
 }
 
 test "a new mark, MISSED or a piece that's kept lifts a far request's hold" {
