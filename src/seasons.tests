@@ -190,7 +190,12 @@ fn World.check_status(edit self, village: Text) {
     expect numbers(words[3]) == Set.of(all.filter(n => @is_confirmed(place, n)))
     expect numbers(words[5]) == Set.of(lacking.filter(n => @is_awaited(place, n)))
     expect numbers(words[7]) == Set.of(lacking.filter(n => not @is_awaited(place, n)))
-    expect words[8..].join(" ") == (@dates.get(place).map(date => "due {date}") else "")
+
+    var ending = List<Text>()
+    if @dates.get(place) is some(date) { ending += ["due", date] }
+    has_lost_place = @trips_since_marked.has(village) and not @is_far(place)
+    if has_lost_place and not lacking.is_empty() { ending.push("far-held") }
+    expect words[8..] == ending
   }
 }
 
@@ -356,15 +361,20 @@ fn World.take_random_step(edit self, edit rng: random.Rng) {
   }
 }
 
-test "every list is right, and once luck turns every school gets its books" (seed: u64) {
-  set_time_limit(120s)
-  var world = World {}, rng = random.new(seed)
+fn new_world() -> World {
+  var world = World {}
   for (title, sizes) in catalog {
     world.library.tell(["BOOK {title} {sizes.sum()} {sizes[0]}"])
   }
 
   for village in villages { world.library.tell(["VILLAGE {village}"]) }
   world.library.tell(["VILLAGE elsewhere"])
+  world
+}
+
+test "every list is right, and once luck turns every school gets its books" (seed: u64) {
+  set_time_limit(120s)
+  var world = new_world(), rng = random.new(seed)
   is_busy = rng.below(2) == 0
   has_dates = rng.below(3) > 0
   has_marks = each(false, true)
@@ -389,5 +399,28 @@ test "every list is right, and once luck turns every school gets its books" (see
     for place in world.wanted.filter(each => each.1 == title) {
       expect world.shelves.get(place)?.size == sizes.size
     }
+  }
+}
+
+// The seasons above seldom have a hold. In these, half the copies fail and most receipts come at
+// once.
+test "every list and every hold is right in a season of heavy losses" (seed: u64) {
+  set_time_limit(120s)
+  var world = new_world(), rng = random.new(seed)
+  for village in villages { world.set_far(village, rng.below(3) > 0) }
+  for _ in 0..50 {
+    for _ in 0..2 { world.take_random_step(edit rng) }
+    if rng.below(4) == 0 and rng.choice(world.wanted) is some(place) {
+      world.set_date(copy place, dates.get(rng.below(dates.size + 1)))
+    }
+
+    village = villages[rng.below(3)]
+    if rng.below(8) == 0 { world.set_far(village, rng.below(3) > 0) }
+    world.ride(1 + rng.below(300), [village], () => rng.below(2) == 0)
+    titles = catalog.map(book => book.0).filter(_ => rng.below(5) > 0)
+    if not titles.is_empty() { world.bring_home(world.write_receipt(village, titles)) }
+    if rng.below(12) == 0 { world.ride_elsewhere(90 + rng.below(11)) }
+    for each in villages { world.check_status(each) }
+    world.check_dues()
   }
 }
