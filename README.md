@@ -56,7 +56,7 @@ A request is one line of words. The reply is `OK n` and then n lines, or `ERR co
 | `PLAN card-bytes village …` | Shows the list for a route, and records nothing. `card-bytes` is the room for pieces, so take off the file system's overhead. |
 | `LOAD trip card-bytes village …` | Gives the same list, and records that it's on its way. Trips are numbered 1, 2, 3 and so on. |
 | `MISSED trip village` | Says that the card never got there. |
-| `STATUS village` | Lists `WANTS title confirmed pieces awaited pieces missing pieces`, and then `due date` if the request has one. A far village's reply ends with the line `FAR`. |
+| `STATUS village` | Lists `WANTS title confirmed pieces awaited pieces missing pieces`, then `due date` if the request has one, and then `far-held` if the village's mark is held for that book and it isn't confirmed in full. A far village's reply ends with the line `FAR`. |
 | `DUES` | Lists `DUE village title date missing-bytes awaited-bytes state` for each dated request that isn't confirmed in full, by date, village and title. The state is `open` or `held`. |
 | `TRIPS` | Lists `TRIP trip time card-bytes village …`, oldest first. |
 | `TRIP trip` | Gives a trip's list again. |
@@ -87,7 +87,7 @@ A visit whose pieces of a book were **all lost** ends that request's wait, so a 
 
 A dated request is **held** when the latest visit that left it a piece, and that a receipt has answered, was all lost. Missed visits don't count, nor do trips that were loaded before it got its present date. A held request keeps its date, but is planned as if it had none. A newer receipt can lift the hold, and after a repair you can lift it by changing the date. Sending the same date again changes nothing. A school that keeps only its latest visit's pieces is never held, and a large dated book there can take every card until you remove the date.
 
-A far village's request is held in the same way, counting the trips that were loaded since the village was marked. It's then planned as if the village weren't far, though STATUS still says `FAR` and the village's other books keep their place. After a repair, you can lift the hold with `FAR village no` and then `yes`. Sending `yes` again changes nothing. The same limit applies: a far school that keeps only its latest visit's pieces can take every card until you remove the mark.
+A far village's request is held in the same way, counting the trips that were loaded since the village was marked. It's then planned as if the village weren't far, and STATUS says `far-held`, while the village's other books keep their place. After a repair, you can lift the hold with `FAR village no` and then `yes`. Sending `yes` again changes nothing. The same limit applies: a far school that keeps only its latest visit's pieces can take every card until you remove the mark.
 
 A visit is **judged one last time** as its trip is dropped, when 100 more have been loaded, and that verdict stands for waits and holds alike. If no receipt has answered it by then, it counts toward the wait even if it was all lost, and never decides a hold. So a school that keeps nothing can still take every card if its receipts take 100 trips to come. CANCEL its requests until it's repaired.
 

@@ -26,17 +26,19 @@ pub fn plan_lines(plan: Plan) -> List<Text> {
 }
 
 pub fn status_lines(wanted: [Need], is_far: Bool) -> List<Text> {
-  var lines = wanted.map(status_line)
+  var lines = wanted.map(need => status_line(need, is_far))
   if is_far { lines.push("FAR") }
   lines
 }
 
-fn status_line(need: Need) -> Text {
+fn status_line(need: Need, is_marked: Bool) -> Text {
   confirmed = pieces.format(need.confirmed)
   awaited = pieces.format(need.awaited)
   missing = pieces.format(need.missing())
-  line = "WANTS {need.title} confirmed {confirmed} awaited {awaited} missing {missing}"
-  if need.due is some(date) { "{line} due {date}" } else { line }
+  var line: Text = "WANTS {need.title} confirmed {confirmed} awaited {awaited} missing {missing}"
+  if need.due is some(date) { line += " due {date}" }
+  if is_marked and not need.is_far and not need.unconfirmed().is_empty() { line += " far-held" }
+  line
 }
 
 pub fn due_line(dated: DatedNeed) -> Text {
