@@ -2,7 +2,7 @@
 // of waits or the order of choice, and only asks that the sound school gets its books.
 import bitset { BitSet }
 import random
-import ./helpers { Library }
+import ./helpers { day, Library }
 import ./pieces
 
 // Each receipt takes `delay` more trips to come home.
@@ -10,6 +10,11 @@ data School { name: Text, is_full: Bool, delay: Int, shelf: Map<Text, BitSet> = 
 
 // A receipt, and the trip after which it comes home.
 data Letter { due: Int, line: Text }
+
+fn School.ask_for_new_book(edit self, edit library: Library, title: Str, piece_count: Int) {
+  library.tell(["BOOK {title} {piece_count * 100} 100", "WANT {@name} {title}"])
+  @shelf[title] = BitSet()
+}
 
 // Copies the school's drops from a list, if there's room, and returns its receipt.
 fn School.visit(edit self, trip: Int, list: [Text]) -> Letter {
@@ -88,4 +93,40 @@ test "nor can one that wants more large books than it has visits in 100 trips" {
   }
 
   expect lists.has("CARRY bio 0 100")
+}
+
+// The sound school's first cards are blank when they arrive, and it sends no receipt until one has
+// left it something. Its neighbor always has more to send than the card holds.
+test "nor can one whose neighbor's pieces are overdue" (seed: u64) {
+  var library = Library {}, rng = random.new(seed)
+  var sound = School { name: "sound", is_full: false, delay: 0 }
+  var full = School { name: "full", is_full: true, delay: rng.below(4) }
+  for name in ["sound", "full"] {
+    library.tell(["VILLAGE {name}", "FAR {name} {["no", "yes"][rng.below(2)]}"])
+  }
+
+  piece_count = 1 + rng.below(6)
+  sound.ask_for_new_book(edit library, "bio", piece_count)
+  if rng.below(2) == 0 { library.tell(["DUE sound bio 2027-03-01"]) }
+  for n in 0..6 {
+    full.ask_for_new_book(edit library, "book-{n}", 1 + rng.below(3))
+  }
+
+  capacity = 100 + rng.below(500)
+  route = ["sound full", "full sound"][rng.below(2)]
+  days_per_trip = 10 + rng.below(90)
+  var post = List<Letter>(), blank_cards = 1 + rng.below(6)
+  for trip in 1..=300 {
+    list = library.ask("LOAD {trip} {capacity} {route}")
+    if not list.any(line => line.starts_with("DROP sound ")) { break }
+    post.push(full.visit(trip, list))
+    if list.any(line => line.starts_with("CARRY bio ")) {
+      if blank_cards > 0 { blank_cards -= 1 } else { post.push(sound.visit(trip, list)) }
+    }
+
+    for letter in post.filter(each => each.due == trip) { library.tell([letter.line]) }
+    library.now += day * days_per_trip
+  }
+
+  expect sound.shelf.get("bio")?.count() == piece_count
 }

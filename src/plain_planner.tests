@@ -64,7 +64,7 @@ fn Bag.serve_in_turn(edit self, line: [Wish], standing: Standing) {
 fn Bag.serve_long_waits(edit self) {
   start = @pieces.size
   for wish in @wishes.sorted_by(each => -each.visits_waited) {
-    for piece in @gap(wish, :absent) {
+    for piece in @gap(wish, :overdue).sorted_by(each => Int(wish.standings[each.number])) {
       is_under_half = total(@pieces[start..]) < @room()
       if wish.visits_waited >= 2 and is_under_half and piece.size <= @room() { @pieces.push(piece) }
     }

@@ -17,11 +17,17 @@ const dates: List<Text> = ["2001-01-01", "2027-03-01", "2099-12-31"]
 type Place = (Text, Text)  // a village and a title
 data Note { place: Place, trip: Int, serial: Int, pieces: Set<Int> }
 type Receipt = List<Note>  // with a note for each book that it names
-data Sent { place: Place, piece: Int, trip: Int, at: Moment }
+data Sent { place: Place, piece: Int, trip: Int, at: Moment, was_overdue: Bool }
 type Fate = undecided | some_kept | all_lost
 
 // There's one for each book at each visit. It gets its last verdict as its trip is dropped.
-data Call { place: Place, trip: Int, is_unfinished: Bool, last_verdict: Fate? = none }
+data Call {
+  place: Place,
+  trip: Int,
+  is_unfinished: Bool,
+  left_overdue: Bool,
+  last_verdict: Fate? = none,
+}
 
 type World {
   library: Library = Library {},
@@ -100,7 +106,7 @@ fn World.count_trip(edit self) {
 fn World.visits_waited(self, place: Place) -> Int {
   var count = 0
   for call in @calls.filter(each => each.place == place).reversed() {
-    if not call.is_unfinished or @fate(call) is :all_lost { break }
+    if not call.is_unfinished or call.left_overdue or @fate(call) is :all_lost { break }
     count += 1
   }
 
@@ -268,7 +274,10 @@ fn World.load(edit self, capacity: Int, route: [Text]) -> List<Sent> {
       expect (words[4] == "finishes") == behind.is_empty()
       expect (words[4] == "unfinished") == behind.any(n => not @is_awaited(place, n))
       left_behind += behind.map(n => sizes[n])
-      outgoing += numbers(words[3]).map(piece => Sent { place, piece, trip, at: @library.now })
+      outgoing += numbers(words[3]).map(piece => {
+        was_overdue = @standing(place, piece) is :overdue
+        Sent { place, piece, trip, at: @library.now, was_overdue }
+      })
     }
 
     // Every piece on the card is for somebody.
@@ -299,6 +308,7 @@ fn World.ride(edit self, capacity: Int, route: [Text], is_unlucky: fn() -> Bool)
         place: (village, title),
         trip: @trip,
         is_unfinished: outlook == "unfinished",
+        left_overdue: outgoing.any(sent => sent.place == (village, title) and sent.was_overdue),
       })
     }
 
