@@ -33,7 +33,8 @@
 - Sending a piece again, even in spare room, starts its wait again.
 - A trip that's dated more than the patience ahead of the clock isn't waited for.
 - A tie goes to the book that's asked for first, by the route's order and then by each village's order of requests, and then to the lower piece. Equal waits are served in that order too.
-- The room that's for long waits takes no overdue pieces. Spare room takes dated requests' awaited pieces first, then those that finish a book, and then the most wanted.
+- An overdue piece ends no wait if its trip was loaded before the server recorded such pieces.
+- Spare room takes dated requests' awaited pieces first, then those that finish a book, and then the most wanted.
 - A visit at which a book was canceled or complete ends its long wait. A missed visit neither counts toward the wait nor ends it, even if MISSED comes after the receipt. A request that's canceled and made again between two visits keeps its wait.
 - MISSED can't be taken back. At worst, it has pieces carried twice, and miscounts a wait.
 - Only the last 100 trips are kept. An earlier one's unconfirmed pieces are overdue even within the patience, so they may be carried twice. Its receipts still count.

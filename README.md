@@ -76,14 +76,16 @@ The server can't tell these two mistakes from true receipts. In both, the receip
 A piece that was sent is *awaited* until a receipt from that trip or a later one names its book, 60 days pass (`--patience-days`), or 100 more trips are loaded. If no receipt has come by then, it's *overdue*. The card is filled in this order:
 1. Dated requests, earliest date first, whether or not it's past. Each takes its missing pieces that aren't overdue, lowest first, and skips any that doesn't fit. On equal dates, far villages go first, and then the request with fewer bytes of such pieces before loading begins.
 2. Far villages' other requests, which take their pieces in the same way, starting with the one that has the fewest such bytes.
-3. Up to about half of what's left goes to the requests that have waited longest, if two visits in a row have left them unfinished.
+3. Up to about half of what's left goes to the requests that have waited longest, if two visits in a row have left them unfinished. Each takes its missing pieces that aren't overdue and then its overdue ones, lowest first.
 4. Whole books, starting with those that take the fewest bytes for each village that gets to finish one. Awaited pieces are assumed to be there.
 5. Other missing pieces, starting with those that the most villages want. Those whose receipt is merely overdue come last.
 6. Awaited pieces, in case they were lost, starting with those of dated requests in step 1's order, but with no regard to which villages are far.
 
 This is greedy, so another load could sometimes finish more books.
 
-A visit whose pieces of a book were **all lost** ends that request's wait, so a school with a full disk goes to the back of the line. That's when the DROP had at least one piece, and the village's newest receipt for the book is from that trip or a later one and lists none of them. The wait starts again with the next visit, and the lost pieces are sent in the usual order. If a newer receipt lists one of them after all, the visit counts again. Other books and other villages keep their waits.
+A visit that leaves a request any piece that was **overdue** at loading ends its wait, so a silent school goes to the back of the line. Dates and marks don't hurry overdue pieces. So if a far school's receipt is late, its book can be left behind at two visits before it even has a long wait, whatever its date.
+
+A visit whose pieces of a book were **all lost** also ends that request's wait, so a school with a full disk goes to the back of the line. That's when the DROP had at least one piece, and the village's newest receipt for the book is from that trip or a later one and lists none of them. The wait starts again with the next visit, and the lost pieces are sent in the usual order. If a newer receipt lists one of them after all, the visit counts again. Other books and other villages keep their waits.
 
 A dated request is **held** when the latest visit that left it a piece, and that a receipt has answered, was all lost. Missed visits don't count, nor do trips that were loaded before it got its present date. A held request keeps its date, but is planned as if it had none. A newer receipt can lift the hold, and after a repair you can lift it by changing the date. Sending the same date again changes nothing. A school that keeps only its latest visit's pieces is never held, and a large dated book there can take every card until you remove the date.
 

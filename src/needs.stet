@@ -25,7 +25,7 @@ pub data Need {
   confirmed: BitSet,           // on the village's newest receipt
   awaited: BitSet = BitSet(),  // sent since that receipt, and probably there
   overdue: BitSet = BitSet(),  // sent since that receipt, but too long ago to count on
-  trips_waited: Size = 0,      // visits in a row that left it unfinished, and weren't all lost
+  trips_waited: Size = 0,      // visits since it was last finished, or had its turn
   due: DueDate? = none,
   is_held: Bool = false,  // It has a date, but the school lost all that it was last left.
   is_far: Bool = false,   // Its village is marked, and the mark isn't held for this book.
@@ -72,7 +72,8 @@ spec fn lost_trip_of(before: Int?, visits: [Visit], title: Name, newest: Holding
 }
 
 spec fn Visit.ends_wait(self, title: Name, newest: Holding?) -> Bool {
-  @drops.get(title)?.outlook != :unfinished or @was_all_lost(title, newest)
+  drop = @drops.get(title) else return true
+  drop.outlook != :unfinished or drop.has_overdue or @was_all_lost(title, newest)
 }
 
 // Whether `wait` counts the visits since the last that ended it, or else adds them all to `before`.
@@ -114,10 +115,12 @@ fn is_lost_after(lost_trip: Int?, last_trip: Size) -> Bool {
   lost_trip is some(trip) and trip > last_trip
 }
 
-// A visit ends a wait unless it leaves the book unfinished. It has no outlook for a book that's
-// complete or isn't wanted.
-pub fn wait_after(trips_waited: Size, outlook: Outlook?) -> Size {
-  if outlook == :unfinished { trips_waited + 1 } else { 0 }
+// A visit ends a wait unless it leaves the book unfinished. It has no drop for a book that's
+// complete or isn't wanted. Leaving an overdue piece ends it too, or a silent school would stay at
+// the head of the line.
+pub fn wait_after(trips_waited: Size, drop: Drop?) -> Size {
+  left = drop else return 0
+  if left.outlook is :unfinished and not left.has_overdue { trips_waited + 1 } else { 0 }
 }
 
 // `past` sums up the visits that came before those in `visits`.
@@ -176,7 +179,7 @@ pub fn Need.new(
     invariant is_wait(need.trips_waited, past.trips_waited, visits[..at], title, newest)
     invariant lost_trip == lost_trip_of(past.lost_trip, visits[..at], title, newest)
 
-    need.trips_waited = wait_after(need.trips_waited, visit.drops.get(title)?.outlook)
+    need.trips_waited = wait_after(need.trips_waited, visit.drops.get(title))
     drop = visit.drops.get(title) else continue
     if is_settled_by(newest, visit.trip) {
       fate = drop.fate(visit.trip, newest)
@@ -227,6 +230,9 @@ pub fn Need.missing(self) -> BitSet { without(@unconfirmed(), @awaited) }
 // The pieces that can't be there, since they were never sent or a receipt has left them out.
 pub fn Need.surely_missing(self) -> BitSet { without(@missing(), @overdue) }
 
+// The rest of the missing pieces, which are the overdue ones.
+pub fn Need.perhaps_missing(self) -> BitSet { without(@missing(), @surely_missing()) }
+
 fn without(take pieces: BitSet, others: BitSet) -> BitSet {
   pieces.remove_all(others)
   pieces
@@ -238,8 +244,8 @@ pub type Outlook =
   | likely  // It will, if the awaited pieces did arrive.
   | unfinished
 
-// The pieces of one book to copy from the card at one stop.
-pub data Drop { pieces: BitSet, outlook: Outlook }
+// The pieces of one book to copy from the card at one stop, and whether any was overdue at loading.
+pub data Drop { pieces: BitSet, outlook: Outlook, has_overdue: Bool = false }
 
 pub fn Need.drop_from(self, load: Card) -> Drop {
   spec count = @book.piece_count()
@@ -257,6 +263,8 @@ pub fn Need.drop_from(self, load: Card) -> Drop {
     @confirmed.has(piece) or load.has(@title, piece) or @awaited.has(piece)
   }
 
+  claim result.has_overdue == any piece: Int { result.pieces.has(piece) and @overdue.has(piece) }
+
   loaded = load.pieces_of(@title)
   var pieces = @unconfirmed()
   outlook: Outlook = if loaded.has_all(pieces) {
@@ -268,5 +276,6 @@ pub fn Need.drop_from(self, load: Card) -> Drop {
   }
 
   pieces.retain_all(loaded)
-  Drop { pieces, outlook }
+  has_overdue = pieces.has_any(@overdue)
+  Drop { pieces, outlook, has_overdue }
 }

@@ -48,5 +48,5 @@ test "a dated or far book that's overdue has to wait like any other" {
   }
 
   expect library.card_of(400) == "math 0-1, poems 0-1"
-  expect library.card_of(200) == "math 0-1"
+  expect library.card_of(200) == "bio 0, math 0"
 }

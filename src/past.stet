@@ -13,7 +13,7 @@ pub data Past { trips_waited: Size = 0, deliveries: List<Delivery> = [], lost_tr
 // Visits have to be added oldest first. `drop` is none if the village didn't lack the book then.
 // The visit is judged for the last time here, by the village's newest receipt for the book.
 pub fn Past.add_visit(edit self, trip: Int, drop: Drop?, newest: Holding?) {
-  @trips_waited = needs.wait_after(@trips_waited, drop?.outlook)
+  @trips_waited = needs.wait_after(@trips_waited, drop)
   sent = drop else return
   fate = sent.fate(trip, newest)
   if fate is :all_lost { @trips_waited = 0 }

@@ -239,10 +239,12 @@ fn serve_longest_waits(edit load: Card, wanted: [Need]) {
   waiting = wanted.filter(need => need.trips_waited >= long_wait)
   for need in waiting.sorted_by(each => -each.trips_waited) {
     prove any each in wanted { identical(each, need) }
-    for piece in need.surely_missing().iter() {
-      prove need.misses(piece)
-      if load.used - used_before >= load.room() { return }
-      load.add(need.title, need.book, piece)
+    for pieces in [need.surely_missing(), need.perhaps_missing()] {
+      for piece in pieces.iter() {
+        prove need.misses(piece)
+        if load.used - used_before >= load.room() { return }
+        load.add(need.title, need.book, piece)
+      }
     }
   }
 }
