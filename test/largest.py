@@ -1,43 +1,14 @@
 #!/usr/bin/env python3
 """Fills the built server to its quotas, loads the longest route, and kills and restarts it."""
-import os
-import socket
-import subprocess
 import time
 from concurrent.futures import ThreadPoolExecutor
 
-PORT = int(os.environ["PORT"])
-TOKEN = os.urandom(16).hex()
+from harness import Reader, start_server
+
 BOOKS = [f"book-{n:059}" for n in range(10_000)]
 VILLAGES = [f"village-{n:056}" for n in range(1_000)]
 ROUTE = VILLAGES[:32]
 EVEN_PIECES = ",".join(str(n) for n in range(0, 1_000, 2))
-
-
-def start_server():
-    process = subprocess.Popen(
-        [os.environ["PROGRAM"], "--listen", f"127.0.0.1:{PORT}"],
-        env={**os.environ, "TOKENS": f"reader:{TOKEN}"},
-        stdout=subprocess.PIPE,
-    )
-    process.stdout.readline()
-    return process
-
-
-class Reader:
-    def __init__(self):
-        self.socket = socket.create_connection(("127.0.0.1", PORT), timeout=120)
-        self.lines = self.socket.makefile("r")
-        self.ask(f"HELLO {TOKEN}")
-
-    def send(self, request):
-        self.socket.sendall(f"{request}\n".encode())
-        return self.lines.readline().split()
-
-    def ask(self, request):
-        head = self.send(request)
-        assert head[0] == "OK", (request[:80], head)
-        return [self.lines.readline().rstrip() for _ in range(int(head[1]))]
 
 
 def add_books(stop):
