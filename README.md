@@ -125,8 +125,8 @@ The last two cover a request that isn't held, and only its missing pieces that a
 
 **Where the proofs stop:**
 - They cover neither reading a request nor writing its reply. Except for RECEIPT, they also leave out the step that hands a request to the code for that command.
-- They don't rule out a panic, a request that never ends, or a change that the store can't save. In a very large library, the store can refuse every new LOAD (bug 2 in REVIEWS.md).
-- They don't say that a request ever gets its turn. One whose pieces are overdue may never get it (bug 1 in REVIEWS.md).
+- They don't rule out a panic, a request that never ends, or a change that the store can't save.
+- They don't say that a request ever gets its turn.
 - They take a reader's word for which village wrote a receipt, and when, and they assume that the store and the token check work as documented.
 
 ## What's only tested

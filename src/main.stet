@@ -42,7 +42,10 @@ fn main() {
   options = cli.read<Options>("donkey")
   tokens = config.tokens_from_env("TOKENS")
   data: Path = options.data?.path() else "data"
-  with saved_state.Store = database.open_in(data) {
+
+  // The quotas limit what a LOAD writes. The store's lower limit would refuse one for good.
+  store_options = saved_state.Options { max_change_bytes: system.no_limit }
+  with saved_state.Store = database.open_in(data, store_options) {
     database.upkeep().run(() => serve(options, tokens))
   }
 }

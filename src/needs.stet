@@ -85,7 +85,7 @@ spec fn is_wait(wait: Int, before: Int, visits: [Visit], title: Name, newest: Ho
 }
 
 // A receipt from that trip or a later one settles a delivery: what isn't listed was lost.
-fn is_settled_by(newest: Holding?, trip: Int) -> Bool {
+pub fn is_settled_by(newest: Holding?, trip: Int) -> Bool {
   newest is some(holding) and holding.stamp.trip >= trip
 }
 
@@ -165,9 +165,7 @@ pub fn Need.new(
   confirmed = newest?.pieces else BitSet()
   var need = Need { title, book, confirmed, trips_waited: past.trips_waited, due: due?.date }
   var lost_trip = past.lost_trip
-  for delivery in past.deliveries {
-    if not is_settled_by(newest, delivery.trip) { need.overdue.add_all(delivery.pieces) }
-  }
+  need.overdue = past.last_sent.after(newest?.stamp.trip else 0)
 
   for at, visit in visits {
     invariant every piece: Int {

@@ -1,14 +1,13 @@
 // What's remembered of one village's request from the trips that are too old to keep.
 import bitset { BitSet }
+import bytes { Bytes }
+import ./last_sent { LastSent }
 import ./needs { Drop }
 import ./receipts { Holding }
 
-// The pieces that were last sent on this trip.
-pub data Delivery { trip: Int, pieces: BitSet }
-
-// A piece is in one delivery at most, so this stays small however often it's sent. `lost_trip` is
-// the latest visit that left a piece and was answered in time, if it was all lost.
-pub data Past { trips_waited: Size = 0, deliveries: List<Delivery> = [], lost_trip: Int? = none }
+// One LOAD can rewrite tens of thousands of these, so each has to stay small. `lost_trip` is the
+// latest visit that left a piece and was answered in time, if it was all lost.
+pub data Past { trips_waited: Size = 0, last_sent: LastSent = LastSent {}, lost_trip: Int? = none }
 
 // Visits have to be added oldest first. `drop` is none if the village didn't lack the book then.
 // The visit is judged for the last time here, by the village's newest receipt for the book.
@@ -19,7 +18,28 @@ pub fn Past.add_visit(edit self, trip: Int, drop: Drop?, newest: Holding?) {
   if fate is :all_lost { @trips_waited = 0 }
   @lost_trip = needs.lost_trip_after(@lost_trip, trip, fate)
 
-  for edit delivery in @deliveries { delivery.pieces.remove_all(sent.pieces) }
-  @deliveries.push(Delivery { trip, pieces: sent.pieces })
-  @deliveries.retain(delivery => not delivery.pieces.is_empty())
+  // A receipt that settles this visit has settled those before it too, and for good.
+  if needs.is_settled_by(newest, trip) {
+    @last_sent = LastSent {}
+  } else {
+    @last_sent.record(sent.pieces, trip)
+  }
 }
+
+// ## Rows that earlier releases saved
+
+pub Past is Bytes {
+  is_saved = true
+  version = 2
+  fn upgrade(take old: PastV1) -> Past {
+    var last_sent = LastSent {}
+    for delivery in old.deliveries { last_sent.record(delivery.pieces, delivery.trip) }
+    Past { trips_waited: old.trips_waited, last_sent, lost_trip: old.lost_trip }
+  }
+}
+
+// The pieces that were last sent on this trip.
+data Delivery { trip: Int, pieces: BitSet }
+data PastV1 { trips_waited: Size = 0, deliveries: List<Delivery> = [], lost_trip: Int? = none }
+
+pub PastV1 is Bytes

@@ -1,4 +1,3 @@
-import bytes { Bytes }
 import random
 import ./books { Book, max_pieces }
 import ./needs { Need, Timing }
@@ -10,13 +9,20 @@ test "a piece is remembered once, with the last trip that had it" {
   past.add_visit(2, Drop { pieces: BitSet.of([2, 3]), outlook: :unfinished }, none)
   past.add_visit(3, Drop { pieces: BitSet.of([2, 3, 4]), outlook: :likely }, none)
 
-  expect past.deliveries.map(delivery => (delivery.trip, delivery.pieces.iter().list()))
-    == [(1, [0, 1]), (3, [2, 3, 4])]
+  expect [0, 1, 2, 3].map(trip => past.last_sent.after(trip).list())
+    == [[0, 1, 2, 3, 4], [2, 3, 4], [2, 3, 4], []]
 }
 
-data Saved { past: Past }
-
-Saved is Bytes
+test "a row that an earlier release saved keeps its wait, its verdict and its pieces' trips" {
+  deliveries = [
+    Delivery { trip: 6, pieces: BitSet.of([0, 999]) },
+    Delivery { trip: 9, pieces: BitSet.of([1]) },
+  ]
+  saved = bytes.encode(PastV1 { trips_waited: 2, deliveries, lost_trip: 5 })
+  past = bytes.try_decode<Past>(saved) else panic("it can't be read")
+  expect past.trips_waited == 2 and past.lost_trip == 5
+  expect [5, 6, 8, 9].map(trip => past.last_sent.after(trip).list()) == [[0, 1, 999], [1], [1], []]
+}
 
 fn empty_receipt(trip: Size) -> Holding {
   Holding { stamp: Stamp { trip, serial: 1 }, pieces: BitSet() }
@@ -45,7 +51,7 @@ test "what's remembered of a request stays small, and still fits any late receip
     past.add_visit(trip, Drop { pieces: BitSet.of(sent), outlook: :unfinished }, newest)
   }
 
-  expect bytes.encode(Saved { past }).size <= 3_000
+  expect bytes.encode(past).size <= 3_000
 
   answered = newest?.stamp.trip else 0
   for _ in 0..20 {

@@ -2,6 +2,7 @@
 import os
 import socket
 import subprocess
+from concurrent.futures import ThreadPoolExecutor
 
 PORT = int(os.environ["PORT"])
 TOKEN = os.urandom(16).hex()
@@ -32,11 +33,21 @@ class Reader:
         assert head[0] == "OK", (request[:80], head)
         return [self.lines.readline().rstrip() for _ in range(int(head[1]))]
 
-    def want_everything(self, villages, titles):
-        """Adds the villages, and books of 1,000 pieces that they all want."""
-        for title in titles:
-            self.ask(f"BOOK {title} 1000000 1000")
-        for village in villages:
-            self.ask(f"VILLAGE {village}")
-            for title in titles:
-                self.ask(f"WANT {village} {title}")
+
+def ask_all(requests):
+    """Sends the requests in no set order. Readers that call at once share their waits for the disk."""
+
+    def ask_share(start):
+        reader = Reader()
+        for request in requests[start::16]:
+            reader.ask(request)
+
+    with ThreadPoolExecutor(16) as pool:
+        list(pool.map(ask_share, range(16)))
+
+
+def want_everything(villages, titles):
+    """Adds the villages, and books of 1,000 pieces that they all want."""
+    ask_all([f"VILLAGE {village}" for village in villages])
+    ask_all([f"BOOK {title} 1000000 1000" for title in titles])
+    ask_all([f"WANT {village} {title}" for title in titles for village in villages])

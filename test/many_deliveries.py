@@ -1,6 +1,6 @@
 #!/usr/bin/env python3
 """LOAD goes on working as 40 large trips are dropped, each of which sent different pieces."""
-from harness import Reader, start_server
+from harness import Reader, start_server, want_everything
 
 BOOKS = [f"b{n}" for n in range(1_000)]
 ROUTE = [f"v{n}" for n in range(32)]
@@ -8,7 +8,7 @@ ROUTE = [f"v{n}" for n in range(32)]
 server = start_server()
 try:
     reader = Reader()
-    reader.want_everything(ROUTE, BOOKS)
+    want_everything(ROUTE, BOOKS)
     for trip in range(1, 41):
         reader.ask(f"LOAD {trip} 1000000000 {' '.join(ROUTE)}")
         holdings = " ".join(f"{title}:0-{949 + trip}" for title in BOOKS)
