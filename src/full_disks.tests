@@ -57,8 +57,15 @@ test "schools that keep nothing can't keep another school's books off the card" 
 
   capacity = 100 + rng.below(500)
   route = schools.map(school => school.name).join(" ")
+  keeps_asking = each(false, true)
   var post = List<Letter>()
   for trip in 1..=100 {
+    for edit school in schools {
+      if school.is_full and keeps_asking {
+        school.ask_for_new_book(edit library, "{school.name}-{trip}", 1 + rng.below(8))
+      }
+    }
+
     list = library.ask("LOAD {trip} {capacity} {route}")
     for edit school in schools { post.push(school.visit(trip, list)) }
     for letter in post.filter(each => each.due == trip) { library.tell([letter.line]) }

@@ -114,11 +114,30 @@ fn World.visits_waited(self, place: Place) -> Int {
 }
 
 fn World.is_held(self, place: Place) -> Bool {
-  @trips_since_dated.get(place) is some(trips) and @has_lost_latest(place, trips)
+  @trips_since_dated.get(place) is some(trips) and @is_held_by(place, trips)
 }
 
 fn World.is_far(self, place: Place) -> Bool {
-  @trips_since_marked.get(place.0) is some(trips) and not @has_lost_latest(place, trips)
+  @trips_since_marked.get(place.0) is some(trips) and not @is_held_by(place, trips)
+}
+
+fn World.is_held_by(self, place: Place, trips: [Int]) -> Bool {
+  @has_lost_latest(place, trips) or @has_wasted_latest_two(place.0, trips)
+}
+
+fn World.has_wasted_latest_two(self, village: Text, trips: [Int]) -> Bool {
+  var verdicts = List<Text>()
+  calls = @calls.filter(call => call.place.0 == village and trips.has(call.trip))
+  for visit in calls.chunks_by(call => call.trip) {
+    fates = visit.map(call => @fate(call))
+    if fates.has(:some_kept) {
+      verdicts.push("kept")
+    } else if fates.has(:all_lost) {
+      verdicts.push("wasted")
+    }
+  }
+
+  verdicts.last_items(2) == ["wasted", "wasted"]
 }
 
 fn World.has_lost_latest(self, place: Place, trips: [Int]) -> Bool {
