@@ -22,7 +22,8 @@
 - A date that's removed and set again is a new date, so that lifts a hold too.
 - FAR's last word is checked before the village's name is.
 - A request's date and its village's mark are held separately, each by the trips that were loaded after it was set. DUES shows only the date's hold.
-- A visit is judged one last time as its trip is dropped, and no later receipt changes that verdict. Visits that were dropped before the server did so still count toward the wait.
+- A visit is judged one last time as its trip is dropped, and no later receipt changes that verdict. Visits that were dropped before the server did so still count toward the wait. Those that were dropped before it judged whole visits are neither kept nor wasted.
+- A book counts toward a whole visit's verdict even if it has since been canceled.
 - A list leaves out the books that a stop has confirmed in full.
 - A book can't be cut another way, or removed. A new edition needs a new title. Villages aren't removed either.
 - A book is accepted even if its pieces are larger than the card, since cards differ. Such a piece is never loaded, and its book stays `unfinished`.

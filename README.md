@@ -91,6 +91,8 @@ A dated request is **held** when the latest visit that left it a piece, and that
 
 A far village's request is held in the same way, counting the trips that were loaded since the village was marked. It's then planned as if the village weren't far, and STATUS says `far-held`, while the village's other books keep their place. After a repair, you can lift the hold with `FAR village no` and then `yes`. Sending `yes` again changes nothing. The same limit applies: a far school that keeps only its latest visit's pieces can take every card until you remove the mark.
 
+Each visit is also judged as a whole. It's *kept* if, for any book, the newest receipt answers it and lists a piece that it left. It's **wasted** if it isn't kept, and some book's pieces were all lost. Other visits are skipped, and so are missed ones. When a village's latest two judged visits are both wasted, each of its dates that was set before both were loaded is held. So is its mark, for every book, if it was set before both were loaded. This hold has the same effect as a book's own, and is lifted in the same ways. So a school that you keep giving new dates or marks can still take every card.
+
 A visit is **judged one last time** as its trip is dropped, when 100 more have been loaded, and that verdict stands for waits and holds alike. If no receipt has answered it by then, it counts toward the wait even if it was all lost, and never decides a hold. So a school that keeps nothing can still take every card if its receipts take 100 trips to come. CANCEL its requests until it's repaired.
 
 ## What's proved

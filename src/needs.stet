@@ -7,6 +7,7 @@ import ./far { FarMark }
 import ./names { Name }
 import ./past { Past }
 import ./receipts { Holding }
+import ./waste { Waste }
 
 // What a trip set out to leave at one village, for each book that the village lacked.
 pub data Visit { trip: Int, loaded_at: Moment, drops: Map<Name, Drop> }
@@ -27,7 +28,7 @@ pub data Need {
   overdue: BitSet = BitSet(),  // sent since that receipt, but too long ago to count on
   trips_waited: Size = 0,      // visits since it was last finished, or had its turn
   due: DueDate? = none,
-  is_held: Bool = false,  // It has a date, but the school lost all that it was last left.
+  is_held: Bool = false,  // It has a date, but that's held by this book's loss or its village's.
   is_far: Bool = false,   // Its village is marked, and the mark isn't held for this book.
 }
 
@@ -110,9 +111,9 @@ pub fn lost_trip_after(lost_trip: Int?, trip: Int, fate: Fate) -> Int? {
   }
 }
 
-// A date or a mark is held only by a trip that was loaded after it was set.
-fn is_lost_after(lost_trip: Int?, last_trip: Size) -> Bool {
-  lost_trip is some(trip) and trip > last_trip
+// A date or a mark is held only by trips that were loaded after it was set.
+fn is_held_since(last_trip: Size, lost_trip: Int?, waste: Waste) -> Bool {
+  (lost_trip is some(trip) and trip > last_trip) or waste.holds(last_trip)
 }
 
 // A visit ends a wait unless it leaves the book unfinished. It has no drop for a book that's
@@ -123,7 +124,7 @@ pub fn wait_after(trips_waited: Size, drop: Drop?) -> Size {
   if left.outlook is :unfinished and not left.has_overdue { trips_waited + 1 } else { 0 }
 }
 
-// `past` sums up the visits that came before those in `visits`.
+// `past` sums up the visits that came before those in `visits`. `waste` covers them all.
 pub fn Need.new(
   title: Name,
   book: Book,
@@ -132,6 +133,7 @@ pub fn Need.new(
   newest: Holding?,
   past: Past,
   visits: [Visit],
+  waste: Waste,
   timing: Timing,
 ) -> Need {
   claim result.title == title and result.book == book
@@ -149,18 +151,19 @@ pub fn Need.new(
   // **A visit whose pieces were all lost ends the wait,** since the school has had its turn.
   claim is_wait(result.trips_waited, past.trips_waited, visits, title, newest)
 
-  // **A request is held** exactly when its deciding visit was all lost, and it had its date then.
+  // **A request is held** exactly when its deciding visit was all lost, or its village's latest two
+  // were wasted, and it had its date then.
   claim result.due == due?.date
+  spec lost = lost_trip_of(past.lost_trip, visits, title, newest)
   claim result.is_held
     == (due is some(dated)
-      and lost_trip_of(past.lost_trip, visits, title, newest) is some(trip)
-      and trip > dated.last_trip)
+      and ((lost is some(trip) and trip > dated.last_trip) or waste.holds(dated.last_trip)))
 
-  // A far village's request keeps its place, unless such a visit was loaded after the mark.
+  // A far village's request keeps its place, unless such visits were loaded after the mark.
   claim result.is_far
     == (far_mark is some(mark)
-      and not (lost_trip_of(past.lost_trip, visits, title, newest) is some(trip)
-        and trip > mark.last_trip))
+      and not (lost is some(trip) and trip > mark.last_trip)
+      and not waste.holds(mark.last_trip))
 
   confirmed = newest?.pieces else BitSet()
   var need = Need { title, book, confirmed, trips_waited: past.trips_waited, due: due?.date }
@@ -190,8 +193,8 @@ pub fn Need.new(
     }
   }
 
-  need.is_held = due is some(dated) and is_lost_after(lost_trip, dated.last_trip)
-  need.is_far = far_mark is some(mark) and not is_lost_after(lost_trip, mark.last_trip)
+  need.is_held = due is some(dated) and is_held_since(dated.last_trip, lost_trip, waste)
+  need.is_far = far_mark is some(mark) and not is_held_since(mark.last_trip, lost_trip, waste)
   need.awaited.remove_all(need.confirmed)
   need.overdue.retain_all(need.missing())
   need

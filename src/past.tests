@@ -2,6 +2,7 @@ import random
 import ./books { Book, max_pieces }
 import ./needs { Need, Timing }
 import ./receipts { Stamp }
+import ./waste { Waste }
 
 test "a piece is remembered once, with the last trip that had it" {
   var past = Past {}
@@ -31,7 +32,7 @@ fn empty_receipt(trip: Size) -> Holding {
 fn Past.overdue_after(self, receipt: Holding) -> List<Size> {
   book = Book { bytes: max_pieces, piece_bytes: 1 }
   timing = Timing { now: Moment.epoch(), patience: 1h }
-  Need("atlas", book, none, none, receipt, self, [], timing).overdue.list()
+  Need("atlas", book, none, none, receipt, self, [], Waste {}, timing).overdue.list()
 }
 
 // One LOAD can rewrite 32,000 of these.

@@ -13,6 +13,7 @@ import ./plans { carries, Plan, Route, Stop }
 import ./receipts { Holding, Receipts, Verdict }
 import ./rejection { Rejection }
 import ./trips { Trip, Trips }
+import ./waste { Waste }
 
 const max_books = 10_000
 const max_villages = 1_000
@@ -205,10 +206,18 @@ pub fn State.needs_of(self, village: Name, timing: Timing) -> List<Need> {
   claim if succeeds { @are_needs_of(result, village, timing) }
 
   visits = @trips.visits_to(village)
-  @wants(village).map(title => @need(village, title, visits, timing))
+  waste = @trips.past_waste(village).after(visits, village, @receipts)
+  @wants(village).map(title => @need(village, title, visits, waste, timing))
 }
 
-fn State.need(self, village: Name, title: Name, visits: [Visit], timing: Timing) -> Need {
+fn State.need(
+  self,
+  village: Name,
+  title: Name,
+  visits: [Visit],
+  waste: Waste,
+  timing: Timing,
+) -> Need {
   proved require @trips.are_visits_to(visits, village)
 
   claim if succeeds {
@@ -218,7 +227,8 @@ fn State.need(self, village: Name, title: Name, visits: [Visit], timing: Timing)
   newest = @receipts.holding(village, title)
   due = @dues.get((village, title))
   far_mark = @far_marks.get(village)
-  Need(title, @book(title), due, far_mark, newest, @trips.past_of(village, title), visits, timing)
+  past = @trips.past_of(village, title)
+  Need(title, @book(title), due, far_mark, newest, past, visits, waste, timing)
 }
 
 // The dated requests that aren't confirmed in full, by date, village and title.
@@ -229,8 +239,9 @@ pub fn State.unmet_dates(self, timing: Timing) -> List<DatedNeed> {
     if dues.is_empty() { continue }
 
     visits = @trips.visits_to(village)
+    waste = @trips.past_waste(village).after(visits, village, @receipts)
     for ((_, title), due) in dues {
-      need = @need(village, title, visits, timing)
+      need = @need(village, title, visits, waste, timing)
       if not need.unconfirmed().is_empty() {
         unmet.push(DatedNeed { date: due.date, village, need })
       }

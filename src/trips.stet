@@ -6,6 +6,7 @@ import ./past { Past }
 import ./plans { Plan, Stop }
 import ./receipts { Receipts }
 import ./rejection { Rejection }
+import ./waste { Waste }
 
 const trips_kept = 100
 
@@ -23,6 +24,7 @@ pub type Trips {
   pub readonly last: Size = 0,
   pub readonly recent: store.Table<Int, Trip> = store.Table(max_rows: trips_kept),
   past: store.Table<(Name, Name), Past> = store.Table(),  // by village and title
+  waste: store.Table<Name, Waste> = store.Table(),  // by village, from the dropped trips alone
 }
 
 pub Trips is store.Tables
@@ -39,33 +41,40 @@ pub fn Trips.add(edit self, take trip: Trip, receipts: Receipts) {
   @retire(@last - trips_kept, receipts)
 }
 
-// A trip's list is dropped, but what it did for each request is remembered.
+// A trip's list is dropped, but what it did for each village and request is remembered.
 fn Trips.retire(edit self, number: Int, receipts: Receipts) {
   trip = @recent.get(number) else return
   for stop in trip.plan.stops {
-    if not trip.missed.has(stop.village) { @remember(number, stop, receipts) }
+    if not trip.missed.has(stop.village) {
+      visit = Visit { trip: number, loaded_at: trip.loaded_at, drops: stop.drops }
+      @remember(visit, stop.village, receipts)
+    }
   }
 
   @recent.remove(number)
 }
 
-fn Trips.remember(edit self, number: Int, stop: Stop, receipts: Receipts) {
+fn Trips.remember(edit self, visit: Visit, village: Name, receipts: Receipts) {
+  @waste.put(village, @past_waste(village).after([visit], village, receipts))
+
   // A visit can also end the wait for a book that it has no drop for.
-  var titles = Set.of(stop.drops.keys())
-  for row in @past.all().under(stop.village) {
+  var titles = Set.of(visit.drops.keys())
+  for row in @past.all().under(village) {
     if row.value().trips_waited > 0 { titles.add(row.key().1) }
   }
 
   for title in titles {
-    var past = @past_of(stop.village, title)
-    past.add_visit(number, stop.drops.get(title), receipts.holding(stop.village, title))
-    @past.put((stop.village, title), past)
+    var past = @past_of(village, title)
+    past.add_visit(visit.trip, visit.drops.get(title), receipts.holding(village, title))
+    @past.put((village, title), past)
   }
 }
 
 pub fn Trips.past_of(self, village: Name, title: Name) -> Past {
   @past.get((village, title)) else Past {}
 }
+
+pub fn Trips.past_waste(self, village: Name) -> Waste { @waste.get(village) else Waste {} }
 
 pub fn Trips.mark_missed(edit self, number: Size, village: Name) {
   claim succeeds

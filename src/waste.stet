@@ -1,0 +1,43 @@
+// Judges each visit as a whole, so that a school that keeps nothing can't escape its holds by
+// asking for new books.
+import ./names { Name }
+import ./needs { Fate, Visit }
+import ./receipts { Receipts }
+
+const visits_to_hold = 2
+
+// The trips of a village's latest two judged visits, as far back as they were wasted.
+pub data Waste { trips: List<Int> = [] }
+
+// Whether this holds a date or a mark that was set when `last_trip` was the last to be loaded.
+pub fn Waste.holds(self, last_trip: Size) -> Bool {
+  @trips.count(trip => trip > last_trip) >= visits_to_hold
+}
+
+// The visits have to be oldest first.
+pub fn Waste.after(self, visits: [Visit], village: Name, receipts: Receipts) -> Waste {
+  var trips = @trips
+  for visit in visits {
+    match fate_of(visit, village, receipts) {
+      :undecided => {}
+      :some_kept => trips.clear()
+      :all_lost => trips.push(visit.trip)
+    }
+  }
+
+  Waste { trips: trips.last_items(visits_to_hold) }
+}
+
+fn fate_of(visit: Visit, village: Name, receipts: Receipts) -> Fate {
+  var fate = Fate.undecided
+  for title, drop in visit.drops {
+    if drop.pieces.is_empty() { continue }
+    match drop.fate(visit.trip, receipts.holding(village, title)) {
+      :undecided => {}
+      :some_kept => return :some_kept
+      :all_lost => fate = :all_lost
+    }
+  }
+
+  fate
+}
