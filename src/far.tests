@@ -214,3 +214,35 @@ test "a far school that keeps only its latest visit's pieces isn't held" {
   library.tell(["RECEIPT alto 1 1 math:0-3", "LOAD 2 400 alto bajo", "RECEIPT alto 2 2 math:4-7"])
   expect library.card_of(400) == math_first
 }
+
+// ## Starting afresh
+
+test "a school that had the whole book, and was wiped after a later visit, isn't held" {
+  var library = two_schools_after(["FAR alto yes", "DUE alto math 2027-03-01", "LOAD 1 1000 alto"])
+  library.tell(["RECEIPT alto 1 1 math:0-9", "LOAD 2 1000 alto", "RECEIPT alto 2 2 math:none"])
+  library.ride_elsewhere(3, each(0, 99, 100))
+  expect library.ask("DUES") == ["DUE alto math 2027-03-01 1000 0 open"]
+  expect library.card_of(800) == "math 0-7"
+}
+
+test "a new request isn't held by the loss of one that was canceled before a visit" {
+  var library = two_schools_after(["FAR alto yes", "LOAD 1 100 alto", "RECEIPT alto 1 1 math:none"])
+  library.tell(["DUE alto math 2027-03-01", "CANCEL alto math", "WANT alto poems"])
+  library.tell(["LOAD 2 200 alto", "RECEIPT alto 2 2 poems:0-1", "WANT alto math"])
+  library.ride_elsewhere(3, each(0, 99, 100))
+  expect not library.ask("STATUS alto").any(line => line.ends_with("far-held"))
+  expect library.card_of(800) == "math 0-7"
+}
+
+test "a book doesn't start afresh at a missed visit, a DROP of none or a trip elsewhere" {
+  lines = each(
+    "CANCEL alto math,LOAD 2 400 alto,MISSED 2 alto",
+    "LOAD 2 1 alto",
+    "CANCEL alto math,LOAD 2 400 bajo",
+  )
+  var library = held_library()
+  for line in lines.split(',') { library.tell([line]) }
+  library.ride_elsewhere(3, each(0, 100))
+  library.tell(["WANT alto math"])
+  expect library.ask("STATUS alto") == ["{math_unsent} far-held", "FAR"]
+}

@@ -99,3 +99,16 @@ test "no receipt changes the verdict on a whole visit once its trip is dropped" 
   open.tell(["RECEIPT alto 2 2 maps:none"])
   expect open.held_dates() == "art"
 }
+
+test "a village starts afresh at a visit with no DROP line at all, unless that's missed" {
+  (before, after, held) = each(
+    ("CANCEL alto math", "TRIP 3", ""),
+    ("CANCEL alto math", "MISSED 3 alto", "art math"),
+    ("WANT alto math", "TRIP 3", "art math"),
+  )
+  var library = after_two_wasted()
+  library.tell(["CANCEL alto art", "CANCEL alto maps", before, "LOAD 3 1 alto", after])
+  library.ride_elsewhere(4, each(0, 99, 100))
+  library.tell(["WANT alto art", "WANT alto math"])
+  expect library.far_held() == held
+}
