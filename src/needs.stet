@@ -62,9 +62,10 @@ spec fn Visit.can_decide_hold(self, title: Name, newest: Holding?) -> Bool {
 }
 
 // The trip of the latest visit that can decide a hold, if it was all lost. If none of these visits
-// can, the verdict on those before them stands.
+// can, the verdict on those before them stands. Nothing counts from before a visit with no drop.
 spec fn lost_trip_of(before: Int?, visits: [Visit], title: Name, newest: Holding?) -> Int? {
   latest = visits.last() else return before
+  if not latest.drops.has(title) { return none }
   if latest.can_decide_hold(title, newest) {
     if latest.was_all_lost(title, newest) { latest.trip } else { none }
   } else {

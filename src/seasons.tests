@@ -24,6 +24,7 @@ type Fate = undecided | some_kept | all_lost
 data Call {
   place: Place,
   trip: Int,
+  has_line: Bool,
   is_unfinished: Bool,
   left_overdue: Bool,
   last_verdict: Fate? = none,
@@ -130,7 +131,9 @@ fn World.has_wasted_latest_two(self, village: Text, trips: [Int]) -> Bool {
   calls = @calls.filter(call => call.place.0 == village and trips.has(call.trip))
   for visit in calls.chunks_by(call => call.trip) {
     fates = visit.map(call => @fate(call))
-    if fates.has(:some_kept) {
+    if not visit.any(call => call.has_line) {
+      verdicts.clear()
+    } else if fates.has(:some_kept) {
       verdicts.push("kept")
     } else if fates.has(:all_lost) {
       verdicts.push("wasted")
@@ -142,7 +145,8 @@ fn World.has_wasted_latest_two(self, village: Text, trips: [Int]) -> Bool {
 
 fn World.has_lost_latest(self, place: Place, trips: [Int]) -> Bool {
   calls = @calls.filter(call => call.place == place and trips.has(call.trip))
-  calls.map(call => @fate(call)).last_where(fate => fate is not :undecided) == :all_lost
+  start = calls.find_last_where(call => not call.has_line) else 0
+  calls[start..].map(call => @fate(call)).last_where(fate => fate is not :undecided) == :all_lost
 }
 
 fn World.wishes_of(self, village: Text) -> List<Wish> {
@@ -326,6 +330,7 @@ fn World.ride(edit self, capacity: Int, route: [Text], is_unlucky: fn() -> Bool)
       @calls.push(Call {
         place: (village, title),
         trip: @trip,
+        has_line: outlook is not none,
         is_unfinished: outlook == "unfinished",
         left_overdue: outgoing.any(sent => sent.place == (village, title) and sent.was_overdue),
       })
@@ -347,6 +352,17 @@ fn World.ride_elsewhere(edit self, count: Int) {
   }
 }
 
+fn World.want(edit self, place: Place) {
+  @library.tell(["WANT {place.0} {place.1}"])
+  @wanted.push_unique(place)
+}
+
+fn World.cancel(edit self, place: Place) {
+  @library.tell(["CANCEL {place.0} {place.1}"])
+  @wanted.retain(each => each != place)
+  @dates.swap_remove(place)
+}
+
 fn World.set_date(edit self, place: Place, date: Text?) {
   @library.tell(["DUE {place.0} {place.1} {date else "none"}"])
   if date != @dates.get(place) { @trips_since_dated[place] = [] }
@@ -362,15 +378,8 @@ fn World.set_far(edit self, village: Text, is_far: Bool) {
 fn World.take_random_step(edit self, edit rng: random.Rng) {
   place = (villages[rng.below(3)], catalog[rng.below(3)].0)
   match rng.below(16) {
-    0..=2 => {
-      @library.tell(["WANT {place.0} {place.1}"])
-      @wanted.push_unique(place)
-    }
-    3 => {
-      @library.tell(["CANCEL {place.0} {place.1}"])
-      @wanted.retain(each => each != place)
-      @dates.swap_remove(place)
-    }
+    0..=2 => @want(place)
+    3 => @cancel(place)
     4 => @shelves[place] = Set()
     5..=6 => @library.now += day * 20
     7..=9 => {
@@ -445,6 +454,11 @@ test "every list and every hold is right in a season of heavy losses" (seed: u64
 
     village = villages[rng.below(3)]
     if rng.below(8) == 0 { world.set_far(village, rng.below(3) > 0) }
+    for (title, _) in catalog {
+      if rng.below(4) == 0 { world.cancel((village, title)) }
+      if rng.below(3) == 0 { world.want((village, title)) }
+    }
+
     world.ride(1 + rng.below(300), [village], () => rng.below(2) == 0)
     titles = catalog.map(book => book.0).filter(_ => rng.below(5) > 0)
     if not titles.is_empty() { world.bring_home(world.write_receipt(village, titles)) }
