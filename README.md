@@ -93,6 +93,8 @@ A far village's request is held in the same way, counting the trips that were lo
 
 Each visit is also judged as a whole. It's *kept* if, for any book, the newest receipt answers it and lists a piece that it left. It's **wasted** if it isn't kept, and some book's pieces were all lost. Other visits are skipped, and so are missed ones. When a village's latest two judged visits are both wasted, each of its dates that was set before both were loaded is held. So is its mark, for every book, if it was set before both were loaded. This hold has the same effect as a book's own, and is lifted in the same ways. So a school that you keep giving new dates or marks can still take every card.
 
+A visit with no DROP line for a book, because it was complete or not wanted, starts that book **afresh**: earlier visits no longer count toward its own hold. A visit with no DROP line for the village at all does the same for the village's hold. A missed visit does neither, nor does a DROP of `none`.
+
 A visit is **judged one last time** as its trip is dropped, when 100 more have been loaded, and that verdict stands for waits and holds alike. If no receipt has answered it by then, it counts toward the wait even if it was all lost, and never decides a hold. So a school that keeps nothing can still take every card if its receipts take 100 trips to come. CANCEL its requests until it's repaired.
 
 ## What's proved

@@ -117,12 +117,10 @@ fn is_held_since(last_trip: Size, lost_trip: Int?, waste: Waste) -> Bool {
   (lost_trip is some(trip) and trip > last_trip) or waste.holds(last_trip)
 }
 
-// A visit ends a wait unless it leaves the book unfinished. It has no drop for a book that's
-// complete or isn't wanted. Leaving an overdue piece ends it too, or a silent school would stay at
-// the head of the line.
-pub fn wait_after(trips_waited: Size, drop: Drop?) -> Size {
-  left = drop else return 0
-  if left.outlook is :unfinished and not left.has_overdue { trips_waited + 1 } else { 0 }
+// A visit ends a wait unless it leaves the book unfinished. Leaving an overdue piece ends it too,
+// or a silent school would stay at the head of the line.
+pub fn wait_after(trips_waited: Size, drop: Drop) -> Size {
+  if drop.outlook is :unfinished and not drop.has_overdue { trips_waited + 1 } else { 0 }
 }
 
 // `past` sums up the visits that came before those in `visits`. `waste` covers them all.
@@ -181,8 +179,14 @@ pub fn Need.new(
     invariant is_wait(need.trips_waited, past.trips_waited, visits[..at], title, newest)
     invariant lost_trip == lost_trip_of(past.lost_trip, visits[..at], title, newest)
 
-    need.trips_waited = wait_after(need.trips_waited, visit.drops.get(title))
-    drop = visit.drops.get(title) else continue
+    // There's no drop for a book that's complete or isn't wanted, and it then starts afresh.
+    drop = visit.drops.get(title) else {
+      need.trips_waited = 0
+      lost_trip = none
+      continue
+    }
+
+    need.trips_waited = wait_after(need.trips_waited, drop)
     if is_settled_by(newest, visit.trip) {
       fate = drop.fate(visit.trip, newest)
       if fate is :all_lost { need.trips_waited = 0 }

@@ -12,8 +12,13 @@ pub data Past { trips_waited: Size = 0, last_sent: LastSent = LastSent {}, lost_
 // Visits have to be added oldest first. `drop` is none if the village didn't lack the book then.
 // The visit is judged for the last time here, by the village's newest receipt for the book.
 pub fn Past.add_visit(edit self, trip: Int, drop: Drop?, newest: Holding?) {
-  @trips_waited = needs.wait_after(@trips_waited, drop)
-  sent = drop else return
+  sent = drop else {
+    @trips_waited = 0
+    @lost_trip = none
+    return
+  }
+
+  @trips_waited = needs.wait_after(@trips_waited, sent)
   fate = sent.fate(trip, newest)
   if fate is :all_lost { @trips_waited = 0 }
   @lost_trip = needs.lost_trip_after(@lost_trip, trip, fate)

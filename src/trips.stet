@@ -57,10 +57,12 @@ fn Trips.retire(edit self, number: Int, receipts: Receipts) {
 fn Trips.remember(edit self, visit: Visit, village: Name, receipts: Receipts) {
   @waste.put(village, @past_waste(village).after([visit], village, receipts))
 
-  // A visit can also end the wait for a book that it has no drop for.
+  // A visit can also end the wait or the hold of a book that it has no drop for.
   var titles = Set.of(visit.drops.keys())
   for row in @past.all().under(village) {
-    if row.value().trips_waited > 0 { titles.add(row.key().1) }
+    if row.read(past => past.trips_waited > 0 or past.lost_trip is not none) {
+      titles.add(row.key().1)
+    }
   }
 
   for title in titles {

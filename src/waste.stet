@@ -18,6 +18,7 @@ pub fn Waste.holds(self, last_trip: Size) -> Bool {
 pub fn Waste.after(self, visits: [Visit], village: Name, receipts: Receipts) -> Waste {
   var trips = @trips
   for visit in visits {
+    if visit.drops.is_empty() { trips.clear() }  // A village that lacked nothing starts afresh.
     match fate_of(visit, village, receipts) {
       :undecided => {}
       :some_kept => trips.clear()
