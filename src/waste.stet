@@ -2,7 +2,7 @@
 // asking for new books.
 import ./names { Name }
 import ./needs { Fate, Visit }
-import ./receipts { Receipts }
+import ./receipts { Holding, Receipts }
 
 const visits_to_hold = 2
 
@@ -16,10 +16,10 @@ pub fn Waste.holds(self, last_trip: Size) -> Bool {
 
 // The visits have to be oldest first.
 pub fn Waste.after(self, visits: [Visit], village: Name, receipts: Receipts) -> Waste {
-  var trips = @trips
+  var trips = @trips, found = Map<Name, Holding?>()
   for visit in visits {
     if visit.drops.is_empty() { trips.clear() }  // A village that lacked nothing starts afresh.
-    match fate_of(visit, village, receipts) {
+    match fate_of(visit, village, receipts, edit found) {
       :undecided => {}
       :some_kept => trips.clear()
       :all_lost => trips.push(visit.trip)
@@ -29,11 +29,18 @@ pub fn Waste.after(self, visits: [Visit], village: Name, receipts: Receipts) -> 
   Waste { trips: trips.last_items(visits_to_hold) }
 }
 
-fn fate_of(visit: Visit, village: Name, receipts: Receipts) -> Fate {
+// `found` has the receipts that have been looked up so far, since each visit needs the same ones.
+fn fate_of(
+  visit: Visit,
+  village: Name,
+  receipts: Receipts,
+  edit found: Map<Name, Holding?>,
+) -> Fate {
   var fate = Fate.undecided
   for title, drop in visit.drops {
     if drop.pieces.is_empty() { continue }
-    match drop.fate(visit.trip, receipts.holding(village, title)) {
+    newest = found.get_or_insert_by(title, () => receipts.holding(village, title))
+    match drop.fate(visit.trip, newest) {
       :undecided => {}
       :some_kept => return :some_kept
       :all_lost => fate = :all_lost
