@@ -41,4 +41,4 @@
 - Only the last 100 trips are kept. An earlier one's unconfirmed pieces are overdue even within the patience, so they may be carried twice. Its receipts still count.
 - Every token may use every command.
 - The quotas are 10,000 books of up to 1,000 pieces, 1,000 villages with up to 1,000 requests each, 10,000 dated requests in all, and 32 stops on a route. A name has at most 64 bytes, a request 64 KiB, and a book or a card 16 TiB. A longer receipt can be split by book into lines with the same trip and serial.
-- Other readers wait while a route is planned. At the quotas that takes 2 to 4 seconds, and 100 kept trips take up to 1.7 GB of memory. A request that computes for 10 seconds is cut off.
+- Other readers wait while a route is planned. At the quotas that takes 2 to 6 seconds, and 100 kept trips take up to 1.7 GB of memory. A request that computes for 60 seconds is cut off.

@@ -1,6 +1,7 @@
 // Handles one connection. A change gets its reply only once it's safely on disk.
 import error
 import net
+import tasks
 import server/auth_throttle
 import server/config
 import server/listener
@@ -16,6 +17,8 @@ const max_greeting_size = 1 << 10
 const max_line_size = 64 << 10
 
 pub const options: listener.Options = listener.Options {
+  // The largest LOAD has taken 6 s, and one that's cut off would be cut off every time.
+  limits: tasks.Limits { cpu: :per_slice(60s) },
   idle_timeout: 5m,
   request_read_timeout: 30s,
   shutdown_timeout: 4s,
