@@ -1,5 +1,10 @@
 # Notes
 
+## Open questions
+In two corners, the ticket's exact rules fall short of its rule 7. The program follows the exact rules.
+- **Should a school start afresh before it has kept a piece?** For now it does. So a far school with a full disk takes every shared card if, between any two of them, all its requests are canceled, it's visited without its neighbor, and it asks again. Keeping the village's hold until a piece is kept would close that.
+- **Should an overdue piece end a wait that isn't long yet?** For now it does. So a school that never answers, and whose visits are further apart than the patience, can get a book's short last piece every time and never the rest. One receipt for that piece ends this.
+
 ## Rules that must always hold
 1. The load never exceeds the card.
 2. A piece that several villages want takes space once.

@@ -83,7 +83,7 @@ A piece that was sent is *awaited* until a receipt from that trip or a later one
 
 This is greedy, so another load could sometimes finish more books.
 
-A visit that leaves a request any piece that was **overdue** at loading ends its wait, so a silent school goes to the back of the line. Dates and marks don't hurry overdue pieces. So if a far school's receipt is late, its book can be left behind at two visits before it even has a long wait, whatever its date.
+A visit that leaves a request any piece that was **overdue** at loading ends its wait, so a silent school goes to the back of the line. Dates and marks don't hurry overdue pieces. So if a far school's receipt is late, its book can be left behind at two visits before it even has a long wait, whatever its date. A school that never answers can get the same overdue pieces at each turn, even just a short last one, and never the rest.
 
 A visit whose pieces of a book were **all lost** also ends that request's wait, so a school with a full disk goes to the back of the line. That's when the DROP had at least one piece, and the village's newest receipt for the book is from that trip or a later one and lists none of them. The wait starts again with the next visit, and the lost pieces are sent in the usual order. If a newer receipt lists one of them after all, the visit counts again. Other books and other villages keep their waits.
 
@@ -93,7 +93,7 @@ A far village's request is held in the same way, counting the trips that were lo
 
 Each visit is also judged as a whole. It's *kept* if, for any book, the newest receipt answers it and lists a piece that it left. It's **wasted** if it isn't kept, and some book's pieces were all lost. Other visits are skipped, and so are missed ones. When a village's latest two judged visits are both wasted, each of its dates that was set before both were loaded is held. So is its mark, for every book, if it was set before both were loaded. This hold has the same effect as a book's own, and is lifted in the same ways. So a school that you keep giving new dates or marks can still take every card.
 
-A visit with no DROP line for a book, because it was complete or not wanted, starts that book **afresh**: earlier visits no longer count toward its own hold. A visit with no DROP line for the village at all does the same for the village's hold. A missed visit does neither, nor does a DROP of `none`.
+A visit with no DROP line for a book, because it was complete or not wanted, starts that book **afresh**: earlier visits no longer count toward its own hold. A visit with no DROP line for the village at all does the same for the village's hold. A missed visit does neither, nor does a DROP of `none`. So if you cancel all of a full school's requests and then visit it, it gets its place back when it asks again, repaired or not.
 
 A visit is **judged one last time** as its trip is dropped, when 100 more have been loaded, and that verdict stands for waits and holds alike. If no receipt has answered it by then, it counts toward the wait even if it was all lost, and never decides a hold. So a school that keeps nothing can still take every card if its receipts take 100 trips to come. CANCEL its requests until it's repaired.
 

@@ -469,3 +469,46 @@ test "when FAR arrives at once with other changes to its village, every change i
     expect send("reader", "STATUS cerro") == ok([])
   })
 }
+
+// ## Overdue pieces and wasted visits
+
+test "a wait that an overdue piece ended is still ended after a power cut" {
+  with_two_schools(["DUE alto math none", "LOAD 1 800 alto", "VILLAGE cerro"], () => {
+    for trip in 2..=103 {
+      village = if trip <= 101 { "cerro" } else { "alto" }
+      expect send("reader", "LOAD {trip} 1 {village}").starts_with("OK ")
+    }
+
+    expect send("reader", "LOAD 104 800 alto bajo").contains("\nCARRY math 0-1,8-9 400\n")
+    power_loss()
+    start([])
+    sign_in("again")
+    expect send("again", "PLAN 800 alto bajo").contains("CARRY bio 2-6 450\nCARRY math 2-4 300\n")
+  })
+}
+
+test "a village's hold survives a power cut, even once its trips are dropped" {
+  with_two_schools(["VILLAGE cerro"], () => {
+    for at, title in ["art", "maps"] {
+      for request in [
+        "BOOK {title} 100 100",
+        "WANT alto {title}",
+        "DUE alto {title} 2027-01-01",
+        "LOAD {at + 1} 100 alto",
+        "RECEIPT alto {at + 1} 1 {title}:none",
+        "CANCEL alto {title}",
+      ] {
+        expect send("reader", request).starts_with("OK ")
+      }
+    }
+
+    for trip in 3..=each(3, 101, 102) {
+      expect send("reader", "LOAD {trip} 1 cerro").starts_with("OK ")
+    }
+
+    power_loss()
+    start([])
+    sign_in("again")
+    expect send("again", "DUES") == ok(["DUE alto math 2027-02-01 1000 0 held"])
+  })
+}

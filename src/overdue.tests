@@ -50,3 +50,16 @@ test "a dated or far book that's overdue has to wait like any other" {
   expect library.card_of(400) == "math 0-1, poems 0-1"
   expect library.card_of(200) == "bio 0, math 0"
 }
+
+// README.md gives this limit, and NOTES.md asks the owner about it.
+test "a silent school can get only a short last piece at each visit, until it confirms that" {
+  var library = two_schools_after(["CANCEL alto math", "WANT alto poems", "CANCEL bajo poems"])
+  for trip in 1..=10 {
+    expect carried(library.ask("LOAD {trip} 250 alto bajo")) == "bio 6, poems 0-1"
+    library.tell(["RECEIPT alto {trip} 1 poems:none"])
+    library.now += day * 60
+  }
+
+  library.tell(["RECEIPT bajo 1 1 bio:6", "LOAD 11 1 bajo", "LOAD 12 1 bajo"])
+  expect library.card_of(250) == "bio 0-1"
+}

@@ -112,3 +112,13 @@ test "a village starts afresh at a visit with no DROP line at all, unless that's
   library.tell(["WANT alto art", "WANT alto math"])
   expect library.far_held() == held
 }
+
+// README.md gives this limit, and NOTES.md asks the owner about it.
+test "a full disk that starts afresh between any two shared trips takes every shared card" {
+  var library = two_schools_after(["FAR alto yes"])
+  for trip in 1..10 by 2 {
+    expect carried(library.ask("LOAD {trip} 400 alto bajo")) == "math 0-3"
+    library.tell(["RECEIPT alto {trip} 1 math:none", "CANCEL alto math"])
+    library.tell(["LOAD {trip + 1} 400 alto", "WANT alto math"])
+  }
+}
