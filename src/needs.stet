@@ -98,6 +98,14 @@ pub type Fate =
   | all_lost
 
 pub fn Drop.fate(self, trip: Int, newest: Holding?) -> Fate {
+  spec is_answered = newest is some(answer) and trip <= answer.stamp.trip
+
+  claim (result is not :undecided) == (is_answered and any piece: Int { @pieces.has(piece) })
+  claim (result is :some_kept)
+    == (is_answered
+      and newest is some(answer)
+      and any piece: Int { @pieces.has(piece) and answer.pieces.has(piece) })
+
   holding = newest else return :undecided
   if not is_settled_by(newest, trip) or @pieces.is_empty() { return :undecided }
   if @pieces.has_any(holding.pieces) { :some_kept } else { :all_lost }

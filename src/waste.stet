@@ -11,13 +11,30 @@ pub data Waste { trips: List<Int> = [] }
 
 // Whether this holds a date or a mark that was set when `last_trip` was the last to be loaded.
 pub fn Waste.holds(self, last_trip: Size) -> Bool {
+  claim if @trips.size <= 2 {
+    result == (@trips.size == 2 and every trip in @trips { trip > last_trip })
+  }
+
   @trips.count(trip => trip > last_trip) >= visits_to_hold
 }
 
 // The visits have to be oldest first.
 pub fn Waste.after(self, visits: [Visit], village: Name, receipts: Receipts) -> Waste {
+  spec wasted = wasted_trips(@trips, visits, village, receipts)
+  claim result.trips == wasted[max(wasted.size - 2, 0)..]
+
+  // **Only a loss counts against a school,** whatever it leaves unanswered.
+  claim every trip in result.trips {
+    @trips.has(trip) or any visit in visits {
+      visit.trip == trip and has_book(visit, :all_lost, village, receipts)
+    }
+  }
+
   var trips = @trips, found = Map<Name, Holding?>()
-  for visit in visits {
+  for at, visit in visits {
+    invariant trips == wasted_trips(@trips, visits[..at], village, receipts)
+    invariant agrees_with(found, village, receipts)
+
     if visit.drops.is_empty() { trips.clear() }  // A village that lacked nothing starts afresh.
     match fate_of(visit, village, receipts, edit found) {
       :undecided => {}
@@ -36,6 +53,14 @@ fn fate_of(
   receipts: Receipts,
   edit found: Map<Name, Holding?>,
 ) -> Fate {
+  proved require agrees_with(found, village, receipts)
+
+  claim agrees_with(found, village, receipts)
+  claim (result is :some_kept) == has_book(visit, :some_kept, village, receipts)
+  claim if result is not :some_kept {
+    (result is :all_lost) == has_book(visit, :all_lost, village, receipts)
+  }
+
   var fate = Fate.undecided
   for title, drop in visit.drops {
     if drop.pieces.is_empty() { continue }
@@ -48,4 +73,24 @@ fn fate_of(
   }
 
   fate
+}
+
+// ## Terms for the claims
+
+spec fn agrees_with(found: Map<Name, Holding?>, village: Name, receipts: Receipts) -> Bool {
+  every title, newest in found { identical(newest, receipts.known(village, title)) }
+}
+
+spec fn has_book(visit: Visit, fate: Fate, village: Name, receipts: Receipts) -> Bool {
+  any title, drop in visit.drops {
+    drop.fate(visit.trip, receipts.known(village, title)) == fate
+  }
+}
+
+// The trips of the wasted visits since the latest that was kept, or that had no drop at all.
+spec fn wasted_trips(before: [Int], visits: [Visit], village: Name, receipts: Receipts) -> [Int] {
+  latest = visits.last() else return before
+  if latest.drops.is_empty() or has_book(latest, :some_kept, village, receipts) { return [] }
+  earlier = wasted_trips(before, visits[..visits.size - 1], village, receipts)
+  if has_book(latest, :all_lost, village, receipts) { earlier + [latest.trip] } else { earlier }
 }
