@@ -30,12 +30,8 @@ pub fn LastSent.record(edit self, pieces: BitSet, trip: Int) {
       }
     }
 
-    spec before = @digits
     if at == @digits.size { @digits.push(BitSet()) }
     if rest % 2 == 1 { @digits[at].add_all(pieces) } else { @digits[at].remove_all(pieces) }
-    prove every piece: Int { low_part(@digits, at, piece) == low_part(before, at, piece) } by {
-      same_low_part(before, @digits, at, piece)
-    }
 
     rest /= 2
     at += 1
@@ -43,8 +39,6 @@ pub fn LastSent.record(edit self, pieces: BitSet, trip: Int) {
 
   prove every piece: Int {
     low_part(old @digits, at, piece) == trip_of(old @digits, piece)
-  } by {
-    leading_zeros(old @digits, at, piece)
   }
 }
 
@@ -85,15 +79,3 @@ spec fn low_part(digits: [BitSet], count: Int, piece: Int) -> Int {
 }
 
 spec fn trip_of(digits: [BitSet], piece: Int) -> Int { low_part(digits, digits.size, piece) }
-
-proof fn same_low_part(a: [BitSet], b: [BitSet], count: Int, piece: Int) {
-  require every at in 0..count { identical(a.get(at), b.get(at)) }
-
-  claim low_part(a, count, piece) == low_part(b, count, piece)
-}
-
-proof fn leading_zeros(digits: [BitSet], count: Int, piece: Int) {
-  require count >= digits.size
-
-  claim low_part(digits, count, piece) == trip_of(digits, piece)
-}

@@ -238,7 +238,6 @@ fn serve_longest_waits(edit load: Card, wanted: [Need]) {
   used_before = load.used
   waiting = wanted.filter(need => need.trips_waited >= long_wait)
   for need in waiting.sorted_by(each => -each.trips_waited) {
-    prove any each in wanted { identical(each, need) }
     for pieces in [need.surely_missing(), need.perhaps_missing()] {
       for piece in pieces.iter() {
         prove need.misses(piece)

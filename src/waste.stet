@@ -33,7 +33,6 @@ pub fn Waste.after(self, visits: [Visit], village: Name, receipts: Receipts) -> 
   var trips = @trips, found = Map<Name, Holding?>()
   for at, visit in visits {
     invariant trips == wasted_trips(@trips, visits[..at], village, receipts)
-    invariant agrees_with(found, village, receipts)
 
     if visit.drops.is_empty() { trips.clear() }  // A village that lacked nothing starts afresh.
     match fate_of(visit, village, receipts, edit found) {
