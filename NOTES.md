@@ -28,6 +28,7 @@ In two corners, the ticket's exact rules fall short of its rule 7. The program f
 - FAR's last word is checked before the village's name is.
 - A request's date and its village's mark are held separately, each by the trips that were loaded after it was set. DUES shows only the date's hold.
 - A visit is judged one last time as its trip is dropped, and no later receipt changes that verdict. Visits that were dropped before the server did so still count toward the wait. Those that were dropped before it judged whole visits are neither kept nor wasted.
+- A visit that starts a book or a village afresh also lifts a hold from dropped trips. One that was itself dropped before the server did so lifts nothing.
 - A book counts toward a whole visit's verdict even if it has since been canceled.
 - A list leaves out the books that a stop has confirmed in full.
 - A book can't be cut another way, or removed. A new edition needs a new title. Villages aren't removed either.
@@ -42,7 +43,7 @@ In two corners, the ticket's exact rules fall short of its rule 7. The program f
 - An overdue piece ends no wait if its trip was loaded before the server recorded such pieces.
 - Spare room takes dated requests' awaited pieces first, then those that finish a book, and then the most wanted.
 - A visit at which a book was canceled or complete ends its long wait. A missed visit neither counts toward the wait nor ends it, even if MISSED comes after the receipt. A request that's canceled and made again between two visits keeps its wait.
-- MISSED can't be taken back. At worst, it has pieces carried twice, and miscounts a wait.
+- MISSED can't be taken back. At worst, it has pieces carried twice, miscounts a wait, and makes or lifts a hold.
 - Only the last 100 trips are kept. An earlier one's unconfirmed pieces are overdue even within the patience, so they may be carried twice. Its receipts still count.
 - Every token may use every command.
 - The quotas are 10,000 books of up to 1,000 pieces, 1,000 villages with up to 1,000 requests each, 10,000 dated requests in all, and 32 stops on a route. A name has at most 64 bytes, a request 64 KiB, and a book or a card 16 TiB. A longer receipt can be split by book into lines with the same trip and serial.

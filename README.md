@@ -113,8 +113,10 @@ A visit is **judged one last time** as its trip is dropped, when 100 more have b
 The last two cover a request that isn't held, and only its missing pieces that aren't overdue. Such a piece is still skipped if it's too large for the room that those other requests and its own pieces leave. All three are proved of the planner alone, given which requests are far or held and which pieces are overdue. Working those out, and putting the planner's choice in the list, are only tested.
 
 **Of waits and holds,** once a request's visits have been found and put in order, and those that are no longer kept have been summed up:
-- Its wait is exactly the number of visits in a row, up to the latest, that left the book unfinished and weren't all lost.
-- Its date is held exactly when the latest answered visit that left it a piece was all lost, and was loaded after the date was set. The same goes for its village's far mark.
+- Its wait is exactly the number of visits in a row, up to the latest, that left the book unfinished, left no overdue piece and weren't all lost.
+- Its date is held in exactly two cases. Either the latest answered visit that left it a piece was all lost, or its village's latest two judged visits were wasted. Those visits have to be loaded after the date was set, and after the book or the village last started afresh. The same goes for its village's far mark.
+
+The compact form in which dropped trips' pieces are kept gives back exactly those that were last sent after any given trip.
 
 **Of commands:**
 - What a village has confirmed of a book changes only by a newer RECEIPT from that village, and then to just what that receipt lists for the book. Newer means a higher trip, or the same trip and a higher serial.
@@ -137,8 +139,9 @@ The last two cover a request that isn't held, and only its missing pieces that a
 - Reading requests, writing replies, and passing each request, the time and the patience to the proved functions.
 - What BOOK, VILLAGE and WANT record, that CANCEL withdraws the request, when DUE is refused, a receipt that names a book twice, and that the store discards a change that's refused partway.
 - The rest of the order of choice, including what a wait is counted from, which pieces are overdue, and that both outlast the kept trips. The planner is compared with a plain one on random requests, and through whole seasons of lost pieces, missed stops and late receipts.
-- The last judging of a visit, what a hold is worked out from, finding each stop's mark, and the SHORT, DUES and FAR lines.
+- The last judging of a visit, what a hold is worked out from, finding each stop's mark, giving each request its own village's wasted visits, the SHORT, DUES and FAR lines, and `far-held`.
+- That what's remembered of dropped trips stays small, and that earlier releases' rows convert to it.
 - That marks change nothing on a route with no far village.
-- That schools that keep nothing don't keep another school's books off the card, with dates and far marks or without, on random routes of up to 100 trips and on two longer ones. The rule can fail if the other school's pieces are overdue, and these tests don't ask that such pieces go again.
+- That schools that keep nothing don't keep another school's books off the card, with dates and far marks or without, on random routes and on two long ones. In some they keep asking for new books, and in others the other school's pieces are overdue.
 - That each kind of change survives a crash or a power cut once it's acknowledged, is made whole or not at all, and can be sent again. Other tests have several readers call at once.
-- The quotas, at which test/largest.py runs the built server.
+- That the next trip can be loaded within the quotas. The scripts in test/ run the built server at them, with receipts and without. The data has to fit on the disk, and in three quarters of the machine's memory.
