@@ -114,7 +114,7 @@ The last two cover a request that isn't held, and only its missing pieces that a
 
 **Of waits and holds,** once a request's visits have been found and put in order, and those that are no longer kept have been summed up:
 - Its wait is exactly the number of visits in a row, up to the latest, that left the book unfinished, left no overdue piece and weren't all lost.
-- Its date is held in exactly two cases. Either the latest answered visit that left it a piece was all lost, or its village's latest two judged visits were wasted. Those visits have to be loaded after the date was set, and after the book or the village last started afresh. The same goes for its village's far mark.
+- Its date is held in exactly two cases. Either the latest answered visit that left it a piece was all lost, or its village's latest two judged visits were wasted. Those visits have to be loaded after the date was set, and after the last fresh start, which is the book's in the first case and the village's in the second. The same goes for its village's far mark.
 
 The compact form in which dropped trips' pieces are kept gives back exactly those that were last sent after any given trip.
 

@@ -35,7 +35,7 @@ class Reader:
 
 
 def ask_all(requests):
-    """Sends the requests in no set order. Readers that call at once share their waits for the disk."""
+    """Sends the requests in no set order. Readers that call at once share each disk write."""
 
     def ask_share(start):
         reader = Reader()
