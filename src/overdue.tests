@@ -51,7 +51,7 @@ test "a dated or far book that's overdue has to wait like any other" {
   expect library.card_of(200) == "bio 0, math 0"
 }
 
-// README.md gives this limit, and NOTES.md asks the owner about it.
+// README.md gives this limit, which is an exception to rule 7 in NOTES.md.
 test "a silent school can get only a short last piece at each visit, until it confirms that" {
   var library = two_schools_after(["CANCEL alto math", "WANT alto poems", "CANCEL bajo poems"])
   for trip in 1..=10 {

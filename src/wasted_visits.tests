@@ -113,7 +113,7 @@ test "a village starts afresh at a visit with no DROP line at all, unless that's
   expect library.far_held() == held
 }
 
-// README.md gives this limit, and NOTES.md asks the owner about it.
+// README.md gives this limit, which is an exception to rule 7 in NOTES.md.
 test "a full disk that starts afresh between any two shared trips takes every shared card" {
   var library = two_schools_after(["FAR alto yes"])
   for trip in 1..10 by 2 {
