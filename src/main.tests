@@ -26,6 +26,19 @@ fn send(connection: Str, request: Str) -> Text {
 
 fn sign_in(connection: Str) { expect send(connection, "HELLO {token}") == "OK 0" }
 
+// The server starts again with just what it had synced, and a reader signs in on a new connection.
+fn cut_power_and_sign_in(connection: Str) {
+  power_loss()
+  start([])
+  sign_in(connection)
+}
+
+// Each request comes from its own reader. The test is run again for other orders of arrival.
+fn send_at_once(requests: [Text]) -> List<Text> {
+  for n in 0..requests.size { sign_in("reader-{n}") }
+  simulate(only: [], () => tasks.map_index(requests.size, n => send("reader-{n}", requests[n])))
+}
+
 test "a caller without a token can do nothing" {
   with_server(() => {
     greeting = each("HELLO 0123456789abcdef9999", "HELLO", "BOOK atlas 1 1", "")
@@ -38,9 +51,7 @@ test "a caller without a token can do nothing" {
 test "a book survives a power cut" {
   with_server(() => {
     expect send("reader", "BOOK atlas 450 100") == "OK 0"
-    power_loss()
-    start([])
-    sign_in("after")
+    cut_power_and_sign_in("after")
     expect send("after", "BOOK atlas 450 50").starts_with("ERR book_differs ")
   })
 }
@@ -103,9 +114,7 @@ test "the store makes room for trip 101, and goes on from there after a power cu
       expect send("reader", "LOAD {trip} 300 gloria").starts_with("OK 3\n")
     }
 
-    power_loss()
-    start([])
-    sign_in("again")
+    cut_power_and_sign_in("again")
     expect send("again", "LOAD 1 300 gloria").starts_with("ERR unknown_trip ")
     expect send("again", "LOAD 102 300 gloria").starts_with("OK 3\n")
     expect send("again", "TRIPS").starts_with("OK 100\nTRIP 3 ")
@@ -120,9 +129,7 @@ test "what a trip delivered is still known after it's no longer kept, and after 
       expect send("reader", "LOAD {trip} 1 plato") == "OK 1\nCARD 0 of 1"
     }
 
-    power_loss()
-    start([])
-    sign_in("again")
+    cut_power_and_sign_in("again")
     expect send("again", "PLAN 150 gloria").ends_with("DROP gloria atlas 3-4 unfinished")
   })
 }
@@ -146,9 +153,7 @@ test "a wait that a lost visit ended is still ended after a power cut" {
 
     plan = send("reader", "PLAN 400 alto bajo")
     expect plan.contains("CARRY bio 0-1 200\nCARRY atlas 4-5 200\n")
-    power_loss()
-    start([])
-    sign_in("again")
+    cut_power_and_sign_in("again")
     expect send("again", "PLAN 400 alto bajo") == plan
   })
 }
@@ -181,22 +186,14 @@ test "a receipt that can't be saved isn't acknowledged, and can be sent again" {
 
 test "when receipts arrive at once, the newest wins" {
   with_a_request(() => {
-    for n in 0..3 { sign_in("reader-{n}") }
-    _ = simulate(only: [], () => {
-      tasks.map_index(3, n => send("reader-{n}", "RECEIPT gloria 0 {n} atlas:{n}"))
-    })
-
+    _ = send_at_once(List.filled_by(3, n => "RECEIPT gloria 0 {n} atlas:{n}"))
     expect atlas_status("reader") == "confirmed 2 awaited none missing 0-1,3-4"
   })
 }
 
 test "when two readers load different cards as the same trip, one is refused" {
   with_a_request(() => {
-    for n in 0..2 { sign_in("reader-{n}") }
-    replies = simulate(only: [], () => {
-      tasks.map_index(2, n => send("reader-{n}", "LOAD 1 {300 + n} gloria"))
-    })
-
+    replies = send_at_once(["LOAD 1 300 gloria", "LOAD 1 301 gloria"])
     expect replies.count(reply => reply.starts_with("OK 3\n")) == 1
     expect replies.count(reply => reply.starts_with("ERR trip_differs ")) == 1
   })
@@ -322,9 +319,7 @@ test "each kind of change survives a power cut, and can be sent again" {
     reply = send("reader", change.request)
     expect reply.starts_with("OK ")
 
-    power_loss()
-    start([])
-    sign_in("again")
+    cut_power_and_sign_in("again")
     expect send("again", change.probe) == change.after
     expect send("again", change.request) == reply.replace("recorded", "repeated")
     expect send("again", change.probe) == change.after
@@ -342,21 +337,15 @@ test "whatever fails, each kind of change is made whole or not at all, and can b
 
     // The second reply is a promise too, even if the first try had made the change.
     expect send("again", change.request).starts_with("OK ")
-    power_loss()
-    start([])
-    sign_in("last")
+    cut_power_and_sign_in("last")
     expect send("last", change.probe) == change.after
   })
 }
 
 test "when readers change the same village and trip at once, every change is kept" {
   with_a_trip(() => {
-    requests = ["WANT plato atlas", "CANCEL plato poems", "MISSED 1 gloria", "MISSED 1 plato"]
-    for n in 0..requests.size { sign_in("reader-{n}") }
-    replies = simulate(only: [], () => {
-      tasks.map_index(requests.size, n => send("reader-{n}", requests[n]))
-    })
-
+    replies =
+      send_at_once(["WANT plato atlas", "CANCEL plato poems", "MISSED 1 gloria", "MISSED 1 plato"])
     expect replies.all(reply => reply == "OK 0")
     expect send("reader", "STATUS gloria") == ok([atlas_unsent, poems_unsent])
     expect send("reader", "STATUS plato") == ok([atlas_unsent])
@@ -395,9 +384,7 @@ test "a date, its removal and a list's SHORT line survive a power cut" {
     expect send("reader", each("CANCEL alto math", "DUE alto math none")) == "OK 0"
     expect send("reader", "WANT alto math") == "OK 0"
 
-    power_loss()
-    start([])
-    sign_in("again")
+    cut_power_and_sign_in("again")
     expect send("again", "DUES") == ok([bio])
     expect send("again", "TRIP 1").ends_with("\nSHORT alto math 2027-02-01 400")
   })
@@ -409,28 +396,20 @@ test "a hold survives a power cut, even once its trip is dropped, and so does li
       expect send("reader", "LOAD {trip} 1 bajo").starts_with("OK ")
     }
 
-    power_loss()
-    start([])
-    sign_in("again")
+    cut_power_and_sign_in("again")
     expect send("again", "DUE alto math 2027-02-01") == "OK 0"
     expect send("again", "DUES") == ok(["DUE alto math 2027-02-01 1000 0 held"])
     expect send("again", "DUE alto math 2027-02-02") == "OK 0"
 
-    power_loss()
-    start([])
-    sign_in("last")
+    cut_power_and_sign_in("last")
     expect send("last", "DUES") == ok(["DUE alto math 2027-02-02 1000 0 open"])
   })
 }
 
 test "when DUE and CANCEL arrive at once, no date outlives its request" {
   with_two_schools([], () => {
-    requests = ["DUE alto math 2027-03-01", "CANCEL alto math", "DUE bajo bio 2027-04-01"]
-    for n in 0..requests.size { sign_in("reader-{n}") }
-    replies = simulate(only: [], () => {
-      tasks.map_index(requests.size, n => send("reader-{n}", requests[n]))
-    })
-
+    replies =
+      send_at_once(["DUE alto math 2027-03-01", "CANCEL alto math", "DUE bajo bio 2027-04-01"])
     expect replies[0] == "OK 0" or replies[0].starts_with("ERR not_wanted ")
     expect replies[1] == "OK 0" and replies[2] == "OK 0"
     expect send("reader", "WANT alto math") == "OK 0"
@@ -442,15 +421,11 @@ test "when DUE and CANCEL arrive at once, no date outlives its request" {
 
 test "a far request's place and its hold survive a power cut" {
   with_two_schools(["DUE alto math none", "FAR alto yes", "FAR alto yes"], () => {
-    power_loss()
-    start([])
-    sign_in("again")
+    cut_power_and_sign_in("again")
     expect send("again", "LOAD 1 1000 alto bajo").contains("\nCARRY math 0-9 1000\n")
     expect send("again", "RECEIPT alto 1 1 math:none") == "OK 1\nBOOK math recorded"
 
-    power_loss()
-    start([])
-    sign_in("last")
+    cut_power_and_sign_in("last")
     expect send("last", "FAR alto yes") == "OK 0"
     expect send("last", "PLAN 1000 alto bajo").contains("\nCARRY math 0 100\n")
   })
@@ -458,12 +433,7 @@ test "a far request's place and its hold survive a power cut" {
 
 test "when FAR arrives at once with other changes to its village, every change is kept" {
   with_a_trip(() => {
-    requests = ["FAR plato yes", "WANT plato atlas", "VILLAGE plato", "FAR cerro no"]
-    for n in 0..requests.size { sign_in("reader-{n}") }
-    replies = simulate(only: [], () => {
-      tasks.map_index(requests.size, n => send("reader-{n}", requests[n]))
-    })
-
+    replies = send_at_once(["FAR plato yes", "WANT plato atlas", "VILLAGE plato", "FAR cerro no"])
     expect replies.all(reply => reply == "OK 0")
     expect send("reader", "STATUS plato") == ok([poems_sent, atlas_unsent, "FAR"])
     expect send("reader", "STATUS cerro") == ok([])
@@ -480,9 +450,7 @@ test "a wait that an overdue piece ended is still ended after a power cut" {
     }
 
     expect send("reader", "LOAD 104 800 alto bajo").contains("\nCARRY math 0-1,8-9 400\n")
-    power_loss()
-    start([])
-    sign_in("again")
+    cut_power_and_sign_in("again")
     expect send("again", "PLAN 800 alto bajo").contains("CARRY bio 2-6 450\nCARRY math 2-4 300\n")
   })
 }
@@ -506,9 +474,7 @@ test "a village's hold survives a power cut, even once its trips are dropped" {
       expect send("reader", "LOAD {trip} 1 cerro").starts_with("OK ")
     }
 
-    power_loss()
-    start([])
-    sign_in("again")
+    cut_power_and_sign_in("again")
     expect send("again", "DUES") == ok(["DUE alto math 2027-02-01 1000 0 held"])
   })
 }
