@@ -1,4 +1,4 @@
-import ./helpers { carried, day, Library }
+import ./helpers { carried, day, Library, two_long_books_after }
 
 // A library with two books and two villages, after these requests.
 fn library_after(lines: [Str]) -> Library {
@@ -342,18 +342,8 @@ test "a silent village gets the rest of a book before its start again, however m
 
 // ## Visits whose pieces were all lost
 
-// Alto wants the atlas and Bajo the biology book, and each has 20 pieces.
-fn two_schools() -> Library {
-  var library = Library {}
-  library.tell(["BOOK atlas 2000 100", "BOOK bio 2000 100", "VILLAGE alto", "VILLAGE bajo"])
-  library.tell(["WANT alto atlas", "WANT bajo bio"])
-  library
-}
-
-fn Library.next_card(edit self) -> Text { carried(@ask("PLAN 400 alto bajo")) }
-
 fn after_two_trips(lines: [Str]) -> Library {
-  var library = two_schools()
+  var library = two_long_books_after([])
   expect carried(library.ask("LOAD 1 400 alto bajo")) == "atlas 0-3"
   expect carried(library.ask("LOAD 2 400 alto bajo")) == "atlas 4-7"
   library.tell(lines)
@@ -361,7 +351,7 @@ fn after_two_trips(lines: [Str]) -> Library {
 }
 
 test "one school's full disk doesn't keep another school's book off the card" {
-  var library = two_schools(), lists = List<List<Text>>()
+  var library = two_long_books_after([]), lists = List<List<Text>>()
   for trip in 1..=5 {
     lists.push(library.ask("LOAD {trip} 1000 alto bajo"))
     library.tell(["RECEIPT alto {trip} {trip} atlas:none"])
@@ -377,58 +367,56 @@ test "one school's full disk doesn't keep another school's book off the card" {
 
 test "a visit counts toward a wait if it's unanswered, or if even one piece was kept" {
   var library = after_two_trips([])
-  expect library.next_card() == "atlas 8-11"
+  expect library.card_of(400) == "atlas 8-11"
   library.tell(["RECEIPT alto 2 1 atlas:0-4"])
-  expect library.next_card() == "atlas 5-8"
+  expect library.card_of(400) == "atlas 5-8"
 }
 
 test "a visit whose pieces were all lost ends a wait, and one that left no piece doesn't" {
   var library = after_two_trips(["RECEIPT alto 2 1 atlas:0-3", "RECEIPT bajo 2 1 bio:none"])
-  expect library.next_card() == "atlas 4-5, bio 0-1"
+  expect library.card_of(400) == "atlas 4-5, bio 0-1"
   expect library.ask("STATUS alto") == ["WANTS atlas confirmed 0-3 awaited none missing 4-19"]
 }
 
 test "a repaired school gets its place back, and a stale receipt doesn't take it away" {
   var library = after_two_trips(["RECEIPT alto 2 1 atlas:0-3", "RECEIPT bajo 2 1 bio:none"])
   library.tell(["RECEIPT alto 2 2 atlas:0-7"])
-  expect library.next_card() == "atlas 8-11"
+  expect library.card_of(400) == "atlas 8-11"
   expect library.ask("RECEIPT alto 2 1 atlas:0-3") == ["BOOK atlas stale"]
-  expect library.next_card() == "atlas 8-11"
+  expect library.card_of(400) == "atlas 8-11"
 }
 
 test "a wait starts again after the lost visit" {
   var library = after_two_trips(["RECEIPT alto 1 1 atlas:none"])
-  expect library.next_card() == "atlas 0-1, bio 0-1"
+  expect library.card_of(400) == "atlas 0-1, bio 0-1"
 }
 
 test "a later trip's receipt shows that a visit was lost, until MISSED says that it never was" {
   var library = after_two_trips([])
   expect carried(library.ask("LOAD 3 400 alto bajo")) == "atlas 8-11"
   library.tell(["RECEIPT alto 3 1 atlas:0-3,8-11"])
-  expect library.next_card() == "atlas 4-5, bio 0-1"
+  expect library.card_of(400) == "atlas 4-5, bio 0-1"
   library.tell(["MISSED 2 alto", "MISSED 2 bajo"])
-  expect library.next_card() == "atlas 4-7"
+  expect library.card_of(400) == "atlas 4-7"
 }
 
 test "a lost visit doesn't end the wait for the village's other books" {
-  var library = two_schools()
-  library.tell(["WANT alto bio", "LOAD 1 400 alto", "LOAD 2 400 alto"])
+  var library = two_long_books_after(["WANT alto bio", "LOAD 1 400 alto", "LOAD 2 400 alto"])
   library.tell(["RECEIPT alto 2 1 atlas:none bio:none"])
-  expect library.next_card() == "bio 0-3"
+  expect library.card_of(400) == "bio 0-3"
 }
 
 test "a lost visit doesn't end another village's wait for the same book" {
-  var library = two_schools()
-  library.tell(["CANCEL bajo bio", "WANT bajo atlas", "WANT bajo bio"])
+  var library = two_long_books_after(["CANCEL bajo bio", "WANT bajo atlas", "WANT bajo bio"])
   library.tell(["LOAD 1 400 alto bajo", "LOAD 2 400 alto bajo"])
   library.tell(["RECEIPT alto 2 1 atlas:none", "RECEIPT bajo 2 1 atlas:0-7 bio:none"])
-  expect library.next_card() == "atlas 8-11"
+  expect library.card_of(400) == "atlas 8-11"
 }
 
 test "a lost visit still ends a wait once its trip is dropped" {
   var library = after_two_trips(["RECEIPT alto 2 1 atlas:0-3"])
   library.ride_elsewhere(3, each(99, 100))
-  expect library.next_card() == "atlas 4-5, bio 0-1"
+  expect library.card_of(400) == "atlas 4-5, bio 0-1"
 }
 
 test "a receipt changes the verdict on a visit only until its trip is dropped" {
@@ -438,12 +426,12 @@ test "a receipt changes the verdict on a visit only until its trip is dropped" {
   var repaired = after_two_trips(["RECEIPT alto 2 1 atlas:0-3"])
   repaired.ride_elsewhere(3, trips_since)
   repaired.tell(["RECEIPT alto 2 2 atlas:0-7"])
-  expect repaired.next_card() == if is_dropped { "atlas 8-9, bio 0-1" } else { "atlas 8-11" }
+  expect repaired.card_of(400) == if is_dropped { "atlas 8-9, bio 0-1" } else { "atlas 8-11" }
 
   var unanswered = after_two_trips([])
   unanswered.ride_elsewhere(3, trips_since)
   unanswered.tell(["RECEIPT alto 2 1 atlas:0-3"])
-  expect unanswered.next_card() == if is_dropped { "atlas 4-7" } else { "atlas 4-5, bio 0-1" }
+  expect unanswered.card_of(400) == if is_dropped { "atlas 4-7" } else { "atlas 4-5, bio 0-1" }
 }
 
 // ## Receipts whose numbers are wrong
@@ -468,9 +456,9 @@ test "a receipt that names too high a trip hides true ones, until the next visit
   expect library.ask("RECEIPT alto 3 1 atlas:0-3") == ["BOOK atlas recorded"]
   expect library.ask("RECEIPT alto 2 2 atlas:0-7") == ["BOOK atlas stale"]
   expect library.ask("STATUS alto") == ["WANTS atlas confirmed 0-3 awaited none missing 4-19"]
-  expect library.next_card() == "atlas 4-5, bio 4-5"
+  expect library.card_of(400) == "atlas 4-5, bio 4-5"
 
   library.tell(["LOAD 4 400 alto", "RECEIPT alto 4 3 atlas:0-7"])
   expect library.ask("STATUS alto") == ["WANTS atlas confirmed 0-7 awaited none missing 8-19"]
-  expect library.next_card() == "atlas 8-11"
+  expect library.card_of(400) == "atlas 8-11"
 }

@@ -1,9 +1,7 @@
 // Requests with dates, as a reader sees them. The ticket's cases are among these.
-import ./helpers { carried, day, Library, two_schools_after }
+import ./helpers { carried, day, Library, math_first, math_unsent, poems_first, two_schools_after }
 
 // ## Setting a date
-
-const math_unsent = "WANTS math confirmed none awaited none missing 0-9"
 
 test "a date is a real day of this century, in just one form" {
   var library = two_schools_after([])
@@ -112,9 +110,6 @@ test "a date doesn't put awaited or overdue pieces before another book's missing
 
 // ## A school that loses its pieces
 
-const math_first = "math 0-3"
-const poems_first = "math 0-1, poems 0-1"
-
 // Trip 1 left pieces 0 to 3 of math at Alto.
 fn after_dated_trip(lines: [Str]) -> Library {
   var library = two_schools_after(["DUE alto math 2027-02-01", "LOAD 1 400 alto bajo"])
@@ -122,10 +117,10 @@ fn after_dated_trip(lines: [Str]) -> Library {
   library
 }
 
-fn held_library() -> Library { after_dated_trip(["RECEIPT alto 1 1 math:none"]) }
+fn after_date_is_held() -> Library { after_dated_trip(["RECEIPT alto 1 1 math:none"]) }
 
 test "a held request keeps its date, but is planned as if it had none" {
-  var library = held_library()
+  var library = after_date_is_held()
   library.tell([each("DUE alto math 2027-02-01", "WANT alto math", "RECEIPT alto 0 9 math:0-3")])
   expect library.card_of(400) == poems_first
   expect library.ask("STATUS alto") == ["{math_unsent} due 2027-02-01"]
@@ -140,7 +135,7 @@ test "a new date, MISSED or a newer receipt lifts a hold" {
     ("MISSED 1 alto", math_first),
     ("RECEIPT alto 1 2 math:0", "math 1-4"),
   )
-  var library = held_library()
+  var library = after_date_is_held()
   for line in lines.split(',') { library.tell([line]) }
   expect library.card_of(400) == card
   expect library.ask("DUES").map(line => line.ends_with(" open")) == [true]
@@ -152,7 +147,7 @@ test "a trip that was loaded before the date doesn't hold it, whenever its recei
 }
 
 test "a hold lasts until a later visit has left a piece that the school says it kept" {
-  var library = held_library()
+  var library = after_date_is_held()
   library.tell(["LOAD 2 1 alto", "RECEIPT alto 2 2 math:none"])
   expect library.card_of(400) == poems_first
 
@@ -164,7 +159,7 @@ test "a hold lasts until a later visit has left a piece that the school says it 
 }
 
 test "a hold is its own request's alone" {
-  var library = held_library()
+  var library = after_date_is_held()
   library.tell(["WANT bajo math", "DUE bajo math 2027-03-01"])
   expect library.card_of(400) == math_first
 }
@@ -182,7 +177,7 @@ test "a lost visit that's dropped still ends a wait, and still holds a date" {
 }
 
 test "once its trip is dropped, no receipt lifts a hold, but a new date or a later visit does" {
-  var library = held_library()
+  var library = after_date_is_held()
   library.ride_elsewhere(2, 100)
   library.tell(["RECEIPT alto 1 2 math:0"])
   expect library.card_of(200) == "poems 0-1"
@@ -202,7 +197,7 @@ test "a visit that's dropped unanswered neither makes a hold nor lifts one" {
   open.tell(["RECEIPT alto 1 1 math:none"])
   expect open.card_of(400) == math_first
 
-  var held = held_library()
+  var held = after_date_is_held()
   held.tell(["LOAD 2 100 alto"])
   held.ride_elsewhere(3, 100)
   held.tell(["RECEIPT alto 2 2 math:0"])
@@ -235,7 +230,7 @@ test "a list ends with what each dated request still lacks, in the order of the 
 }
 
 test "a held request is short too" {
-  var library = held_library()
+  var library = after_date_is_held()
   expect library.ask("PLAN 400 alto bajo").last() == "SHORT alto math 2027-02-01 800"
 }
 

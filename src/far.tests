@@ -1,9 +1,7 @@
 // Far villages, as a reader sees them. The ticket's cases are among these.
-import ./helpers { carried, day, Library, two_schools_after }
+import ./helpers { carried, day, Library, math_first, math_unsent, poems_first, two_schools_after }
 
 // ## Marking a village
-
-const math_unsent = "WANTS math confirmed none awaited none missing 0-9"
 
 test "a far village's STATUS ends with FAR, and the last FAR to arrive wins" {
   var library = two_schools_after([])
@@ -141,16 +139,13 @@ test "a far request goes before a date that's held" {
 
 // ## A far school that loses its pieces
 
-const math_first = "math 0-3"
-const poems_first = "math 0-1, poems 0-1"
-
 // Trip 1 left pieces 0 to 3 of math at Alto, which lost them all.
-fn held_library() -> Library {
+fn after_mark_is_held() -> Library {
   two_schools_after(["FAR alto yes", "LOAD 1 400 alto bajo", "RECEIPT alto 1 1 math:none"])
 }
 
 test "a held request is planned as if its village weren't far, though the mark stays" {
-  var library = held_library()
+  var library = after_mark_is_held()
   library.ride_elsewhere(2, each(0, 100))
   library.tell([each("FAR alto yes", "VILLAGE alto", "WANT alto math")])
   expect library.card_of(400) == poems_first
@@ -168,7 +163,7 @@ test "STATUS shows a mark's hold after any date, and DUES shows only the date's"
 }
 
 test "a book that's confirmed in full isn't shown as far-held" {
-  var library = held_library()
+  var library = after_mark_is_held()
   library.ride_elsewhere(2, 100)
   library.tell(["RECEIPT alto 1 2 math:0-8"])
   expect library.ask("STATUS alto")[0] == "WANTS math confirmed 0-8 awaited none missing 9 far-held"
@@ -183,7 +178,7 @@ test "a new mark, MISSED or a piece that's kept lifts a far request's hold" {
     ("RECEIPT alto 1 2 math:0", "math 1-4"),
     ("LOAD 2 100 alto,RECEIPT alto 2 2 math:0", "math 1-4"),
   )
-  var library = held_library()
+  var library = after_mark_is_held()
   for line in lines.split(',') { library.tell([line]) }
   expect library.card_of(400) == card
 }
@@ -194,7 +189,7 @@ test "a trip that was loaded before the mark doesn't hold it, whenever its recei
 }
 
 test "a far village's other books still go first" {
-  var library = held_library()
+  var library = after_mark_is_held()
   library.tell(["WANT alto bio"])
   expect library.card_of(400) == "bio 0-3"
 }
@@ -240,7 +235,7 @@ test "a book doesn't start afresh at a missed visit, a DROP of none or a trip el
     "LOAD 2 1 alto",
     "CANCEL alto math,LOAD 2 400 bajo",
   )
-  var library = held_library()
+  var library = after_mark_is_held()
   for line in lines.split(',') { library.tell([line]) }
   library.ride_elsewhere(3, each(0, 100))
   library.tell(["WANT alto math"])

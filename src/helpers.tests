@@ -1,3 +1,4 @@
+// What the other test files share.
 import ./commands
 import ./needs { Timing }
 import ./protocol
@@ -26,6 +27,7 @@ pub fn Library.tell(edit self, lines: [Str]) {
   for line in lines { _ = @ask(line) }
 }
 
+// Loads trips to a village that wants nothing. After 100 of them, every earlier trip is dropped.
 pub fn Library.ride_elsewhere(edit self, first_trip: Int, count: Int) {
   @tell(["VILLAGE ariguani"])
   for trip in first_trip..first_trip + count { @tell(["LOAD {trip} 200 ariguani"]) }
@@ -37,16 +39,47 @@ pub fn carried(list: [Text]) -> Text {
   lines.map(line => line.words().list()[1..3].join(" ")).sorted().join(", ")
 }
 
+// What the next card would carry to Alto and Bajo.
+pub fn Library.card_of(edit self, capacity: Int) -> Text {
+  carried(@ask("PLAN {capacity} alto bajo"))
+}
+
+// ## Two schools
+
 // Alto wants math, and Bajo wants bio and poems. They have 10, 7 and 2 pieces.
+pub const two_schools: List<Text> = [
+  "BOOK math 1000 100", "BOOK bio 650 100", "BOOK poems 200 100", "VILLAGE alto", "VILLAGE bajo",
+  "WANT alto math", "WANT bajo bio", "WANT bajo poems",
+]
+
+pub const math_unsent = "WANTS math confirmed none awaited none missing 0-9"
+
+// What a card of 400 bytes carries if a date or a mark puts math first, and if nothing does.
+pub const math_first = "math 0-3"
+pub const poems_first = "math 0-1, poems 0-1"
+
 pub fn two_schools_after(lines: [Str]) -> Library {
   var library = Library {}
-  library.tell(["BOOK math 1000 100", "BOOK bio 650 100", "BOOK poems 200 100"])
-  library.tell(["VILLAGE alto", "VILLAGE bajo"])
-  library.tell(["WANT alto math", "WANT bajo bio", "WANT bajo poems"])
+  library.tell(two_schools)
   library.tell(lines)
   library
 }
 
-pub fn Library.card_of(edit self, capacity: Int) -> Text {
-  carried(@ask("PLAN {capacity} alto bajo"))
+// ## Two long books
+
+// Alto wants the atlas and Bajo wants bio, and here each has 20 pieces.
+pub const two_long_books: List<Text> = [
+  "BOOK atlas 2000 100",
+  "BOOK bio 2000 100",
+  "VILLAGE alto",
+  "VILLAGE bajo",
+  "WANT alto atlas",
+  "WANT bajo bio",
+]
+
+pub fn two_long_books_after(lines: [Str]) -> Library {
+  var library = Library {}
+  library.tell(two_long_books)
+  library.tell(lines)
+  library
 }

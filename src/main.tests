@@ -3,6 +3,7 @@ import tasks
 import server/scenarios {
   checkpoint, close, day, move_clock, power_loss, send_sigterm, set_disk_fault, start, write_bytes,
 }
+import ./helpers { two_long_books, two_schools }
 
 with scenarios
 
@@ -25,6 +26,10 @@ fn send(connection: Str, request: Str) -> Text {
 }
 
 fn sign_in(connection: Str) { expect send(connection, "HELLO {token}") == "OK 0" }
+
+fn send_all(requests: [Str]) {
+  for request in requests { expect send("reader", request).starts_with("OK ") }
+}
 
 // The server starts again with just what it had synced, and a reader signs in on a new connection.
 fn cut_power_and_sign_in(connection: Str) {
@@ -136,20 +141,9 @@ test "what a trip delivered is still known after it's no longer kept, and after 
 
 test "a wait that a lost visit ended is still ended after a power cut" {
   with_server(() => {
-    for request in [
-      "BOOK atlas 2000 100",
-      "BOOK bio 2000 100",
-      "VILLAGE alto",
-      "VILLAGE bajo",
-      "WANT alto atlas",
-      "WANT bajo bio",
-      "LOAD 1 400 alto bajo",
-      "LOAD 2 400 alto bajo",
-      "RECEIPT alto 2 1 atlas:0-3",
-      "RECEIPT bajo 2 1 bio:none",
-    ] {
-      expect send("reader", request).starts_with("OK ")
-    }
+    send_all(two_long_books)
+    send_all(["LOAD 1 400 alto bajo", "LOAD 2 400 alto bajo"])
+    send_all(["RECEIPT alto 2 1 atlas:0-3", "RECEIPT bajo 2 1 bio:none"])
 
     plan = send("reader", "PLAN 400 alto bajo")
     expect plan.contains("CARRY bio 0-1 200\nCARRY atlas 4-5 200\n")
@@ -356,29 +350,18 @@ test "when readers change the same village and trip at once, every change is kep
 
 // ## Dates
 
+const date_math = "DUE alto math 2027-02-01"
+
 fn with_two_schools(requests: [Str], scenario: fn()) {
   with_server(() => {
-    for request in [
-      "BOOK math 1000 100",
-      "BOOK bio 650 100",
-      "BOOK poems 200 100",
-      "VILLAGE alto",
-      "VILLAGE bajo",
-      "WANT alto math",
-      "WANT bajo bio",
-      "WANT bajo poems",
-      "DUE alto math 2027-02-01",
-    ] {
-      expect send("reader", request) == "OK 0"
-    }
-
-    for request in requests { expect send("reader", request).starts_with("OK ") }
+    for request in two_schools { expect send("reader", request) == "OK 0" }
+    send_all(requests)
     scenario()
   })
 }
 
 test "a date, its removal and a list's SHORT line survive a power cut" {
-  with_two_schools(["DUE bajo bio 2027-02-01", "LOAD 1 1250 alto bajo"], () => {
+  with_two_schools([date_math, "DUE bajo bio 2027-02-01", "LOAD 1 1250 alto bajo"], () => {
     bio = "DUE bajo bio 2027-02-01 0 650 open"
     expect send("reader", "DUES") == ok(["DUE alto math 2027-02-01 400 600 open", bio])
     expect send("reader", each("CANCEL alto math", "DUE alto math none")) == "OK 0"
@@ -391,10 +374,8 @@ test "a date, its removal and a list's SHORT line survive a power cut" {
 }
 
 test "a hold survives a power cut, even once its trip is dropped, and so does lifting it" {
-  with_two_schools(["LOAD 1 400 alto bajo", "RECEIPT alto 1 1 math:none"], () => {
-    for trip in 2..=each(2, 101) {
-      expect send("reader", "LOAD {trip} 1 bajo").starts_with("OK ")
-    }
+  with_two_schools([date_math, "LOAD 1 400 alto bajo", "RECEIPT alto 1 1 math:none"], () => {
+    for trip in 2..=each(2, 101) { send_all(["LOAD {trip} 1 bajo"]) }
 
     cut_power_and_sign_in("again")
     expect send("again", "DUE alto math 2027-02-01") == "OK 0"
@@ -407,7 +388,7 @@ test "a hold survives a power cut, even once its trip is dropped, and so does li
 }
 
 test "when DUE and CANCEL arrive at once, no date outlives its request" {
-  with_two_schools([], () => {
+  with_two_schools([date_math], () => {
     replies =
       send_at_once(["DUE alto math 2027-03-01", "CANCEL alto math", "DUE bajo bio 2027-04-01"])
     expect replies[0] == "OK 0" or replies[0].starts_with("ERR not_wanted ")
@@ -420,7 +401,7 @@ test "when DUE and CANCEL arrive at once, no date outlives its request" {
 // ## Far villages
 
 test "a far request's place and its hold survive a power cut" {
-  with_two_schools(["DUE alto math none", "FAR alto yes", "FAR alto yes"], () => {
+  with_two_schools(["FAR alto yes", "FAR alto yes"], () => {
     cut_power_and_sign_in("again")
     expect send("again", "LOAD 1 1000 alto bajo").contains("\nCARRY math 0-9 1000\n")
     expect send("again", "RECEIPT alto 1 1 math:none") == "OK 1\nBOOK math recorded"
@@ -443,10 +424,10 @@ test "when FAR arrives at once with other changes to its village, every change i
 // ## Overdue pieces and wasted visits
 
 test "a wait that an overdue piece ended is still ended after a power cut" {
-  with_two_schools(["DUE alto math none", "LOAD 1 800 alto", "VILLAGE cerro"], () => {
+  with_two_schools(["LOAD 1 800 alto", "VILLAGE cerro"], () => {
     for trip in 2..=103 {
       village = if trip <= 101 { "cerro" } else { "alto" }
-      expect send("reader", "LOAD {trip} 1 {village}").starts_with("OK ")
+      send_all(["LOAD {trip} 1 {village}"])
     }
 
     expect send("reader", "LOAD 104 800 alto bajo").contains("\nCARRY math 0-1,8-9 400\n")
@@ -456,23 +437,19 @@ test "a wait that an overdue piece ended is still ended after a power cut" {
 }
 
 test "a village's hold survives a power cut, even once its trips are dropped" {
-  with_two_schools(["VILLAGE cerro"], () => {
+  with_two_schools([date_math, "VILLAGE cerro"], () => {
     for at, title in ["art", "maps"] {
-      for request in [
+      send_all([
         "BOOK {title} 100 100",
         "WANT alto {title}",
         "DUE alto {title} 2027-01-01",
         "LOAD {at + 1} 100 alto",
         "RECEIPT alto {at + 1} 1 {title}:none",
         "CANCEL alto {title}",
-      ] {
-        expect send("reader", request).starts_with("OK ")
-      }
+      ])
     }
 
-    for trip in 3..=each(3, 101, 102) {
-      expect send("reader", "LOAD {trip} 1 cerro").starts_with("OK ")
-    }
+    for trip in 3..=each(3, 101, 102) { send_all(["LOAD {trip} 1 cerro"]) }
 
     cut_power_and_sign_in("again")
     expect send("again", "DUES") == ok(["DUE alto math 2027-02-01 1000 0 held"])

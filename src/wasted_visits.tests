@@ -101,13 +101,14 @@ test "no receipt changes the verdict on a whole visit once its trip is dropped" 
 }
 
 test "a village starts afresh at a visit with no DROP line at all, unless that's missed" {
-  (before, after, held) = each(
-    ("CANCEL alto math", "TRIP 3", ""),
-    ("CANCEL alto math", "MISSED 3 alto", "art math"),
-    ("WANT alto math", "TRIP 3", "art math"),
+  (last_request, is_missed, held) = each(
+    ("CANCEL alto math", false, ""),
+    ("CANCEL alto math", true, "art math"),
+    ("WANT alto math", false, "art math"),
   )
   var library = after_two_wasted()
-  library.tell(["CANCEL alto art", "CANCEL alto maps", before, "LOAD 3 1 alto", after])
+  library.tell(["CANCEL alto art", "CANCEL alto maps", last_request, "LOAD 3 1 alto"])
+  if is_missed { library.tell(["MISSED 3 alto"]) }
   library.ride_elsewhere(4, each(0, 99, 100))
   library.tell(["WANT alto art", "WANT alto math"])
   expect library.far_held() == held
