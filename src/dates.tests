@@ -1,4 +1,4 @@
-// Requests with dates, as a reader sees them. The ticket's cases are among these.
+// Requests with dates: DUE, their place on the card, their holds, and the SHORT and DUES lines.
 import ./helpers { carried, day, Library, math_first, math_unsent, poems_first, two_schools_after }
 
 // ## Setting a date

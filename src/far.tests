@@ -1,4 +1,4 @@
-// Far villages, as a reader sees them. The ticket's cases are among these.
+// Far villages: FAR, their place on the card, the hold on a mark, and starting a book afresh.
 import ./helpers { carried, day, Library, math_first, math_unsent, poems_first, two_schools_after }
 
 // ## Marking a village

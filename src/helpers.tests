@@ -44,6 +44,16 @@ pub fn Library.card_of(edit self, capacity: Int) -> Text {
   carried(@ask("PLAN {capacity} alto bajo"))
 }
 
+// ## Gloria and Plato
+
+// Neither village wants anything yet. The atlas has 5 pieces, and the poems have 2.
+pub fn library_after(lines: [Str]) -> Library {
+  var library = Library {}
+  library.tell(["BOOK atlas 450 100", "BOOK poems 200 100", "VILLAGE gloria", "VILLAGE plato"])
+  library.tell(lines)
+  library
+}
+
 // ## Two schools
 
 // Alto wants math, and Bajo wants bio and poems. They have 10, 7 and 2 pieces.
@@ -80,6 +90,15 @@ pub const two_long_books: List<Text> = [
 pub fn two_long_books_after(lines: [Str]) -> Library {
   var library = Library {}
   library.tell(two_long_books)
+  library.tell(lines)
+  library
+}
+
+// Two cards have left pieces 0 to 7 of the long atlas at Alto, and nothing at Bajo.
+pub fn after_two_trips(lines: [Str]) -> Library {
+  var library = two_long_books_after([])
+  expect carried(library.ask("LOAD 1 400 alto bajo")) == "atlas 0-3"
+  expect carried(library.ask("LOAD 2 400 alto bajo")) == "atlas 4-7"
   library.tell(lines)
   library
 }

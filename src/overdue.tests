@@ -1,4 +1,4 @@
-// Pieces whose receipt never came, as a reader sees them. The ticket's cases are among these.
+// Pieces whose receipt never came: when they're sent again, and how that ends a wait.
 import ./helpers { carried, day, Library, two_schools_after }
 
 test "one missing receipt doesn't keep a book off the card for good" {

@@ -1,5 +1,4 @@
-// The hold on a village whose visits are wasted, as a reader sees it. The ticket's cases are among
-// these.
+// Which visits are wasted, and how two of them hold all of a village's dates and its mark.
 import ./helpers { carried, Library, two_schools_after }
 
 // The titles on the reply's lines that end with this word.
