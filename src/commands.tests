@@ -1,5 +1,5 @@
 // Books, requests, receipts, plans and trips, as a reader sees them.
-import ./helpers { after_two_trips, day, Library, library_after }
+import ./helpers { after_two_trips, day, Library, library_after, two_schools_after }
 
 test "a malformed request is told why" {
   var library = Library {}
@@ -12,6 +12,17 @@ test "a malformed request is told why" {
   expect library.ask("BOOK atlas -5 5") fails :bad_number
   expect library.ask("BOOK atlas 99999999999999999999 5") fails :bad_number
   expect library.ask("BOOK atlas 1001 1") fails :too_many_pieces
+}
+
+test "a name has at most 64 bytes, and a book or a card 16 TiB" {
+  var library = Library {}
+  expect library.ask("VILLAGE {"a".repeat(64)}") == []
+  expect library.ask("VILLAGE {"a".repeat(65)}") fails :bad_name
+
+  library.tell(["BOOK big 17592186044416 17592186044416", "VILLAGE alto", "WANT alto big"])
+  expect library.ask("PLAN 17592186044416 alto").has("DROP alto big 0 finishes")
+  expect library.ask("BOOK bigger 17592186044417 17592186044416") fails :bad_number
+  expect library.ask("PLAN 17592186044417 alto") fails :bad_number
 }
 
 test "a book can be added again, but not cut another way" {
@@ -214,6 +225,17 @@ test "after 60 days of silence a piece is missing again, but its receipt still c
   expect library.ask("PLAN 150 gloria").has("DROP gloria atlas 3-4 unfinished")
   library.tell(["RECEIPT gloria 1 1 atlas:0-2"])
   expect library.ask("PLAN 150 gloria").has("DROP gloria atlas 3-4 finishes")
+}
+
+test "a piece that's sent again in spare room is awaited until that trip is dropped" {
+  var library = two_schools_after(["LOAD 1 1000 alto"])
+  expect library.ask("LOAD 2 300 alto").has("DROP alto math 0-2 likely")
+  library.ride_elsewhere(3, 98)
+  expect library.ask("STATUS alto") == ["WANTS math confirmed none awaited 0-9 missing none"]
+  library.ride_elsewhere(101, 1)
+  expect library.ask("STATUS alto") == ["WANTS math confirmed none awaited 0-2 missing 3-9"]
+  library.ride_elsewhere(102, 1)
+  expect library.ask("STATUS alto") == ["WANTS math confirmed none awaited none missing 0-9"]
 }
 
 test "a silent village gets the rest of a book before its start again, however many trips pass" {

@@ -28,6 +28,12 @@ test "only a request can have a date" {
   expect library.ask("DUE alto bio {date}") fails :not_wanted
 }
 
+test "a malformed date is refused before the village and the book are looked up" {
+  var library = Library {}
+  expect library.ask("DUE nowhere nothing 2027-02-30") fails :bad_date
+  expect library.ask("DUE nowhere nothing 2027-02-28") fails :unknown_village
+}
+
 test "a date is its own request's alone" {
   var library = two_schools_after(["WANT bajo math", "DUE bajo math 2027-02-01"])
   expect library.ask("STATUS alto") == [math_unsent]
@@ -213,6 +219,16 @@ test "a school that keeps only its latest visit's pieces isn't held" {
   expect library.card_of(400) == math_first
 }
 
+test "a mistaken MISSED can hold a date, but changes no receipt and no list" {
+  var library = two_schools_after(["DUE alto math 2027-03-01", "LOAD 1 400 alto bajo"])
+  library.tell(["LOAD 2 400 alto bajo", "RECEIPT alto 2 1 math:4-7"])
+  expect library.ask("DUES") == ["DUE alto math 2027-03-01 600 0 open"]
+  library.tell(["MISSED 2 alto"])
+  expect library.ask("DUES") == ["DUE alto math 2027-03-01 600 0 held"]
+  expect library.ask("STATUS alto")[0].starts_with("WANTS math confirmed 4-7 ")
+  expect library.ask("TRIP 2").has("DROP alto math 4-7 unfinished")
+}
+
 // ## What falls short
 
 test "a list ends with what each dated request still lacks, in the order of the drops" {
@@ -226,6 +242,18 @@ test "a list ends with what each dated request still lacks, in the order of the 
     "SHORT bajo bio 2027-03-01 650",
     "SHORT bajo poems 2027-01-01 100",
     "SHORT alto math 2027-02-01 1000",
+  ]
+}
+
+test "a card that's too small for a dated book's pieces takes another book's short last one" {
+  var library = two_schools_after(["DUE alto math 2027-03-01"])
+  expect library.ask("PLAN 99 alto bajo") == [
+    "CARD 50 of 99",
+    "CARRY bio 6 50",
+    "DROP alto math none unfinished",
+    "DROP bajo bio 6 unfinished",
+    "DROP bajo poems none unfinished",
+    "SHORT alto math 2027-03-01 1000",
   ]
 }
 

@@ -3,7 +3,7 @@ import tasks
 import server/scenarios {
   checkpoint, close, day, move_clock, power_loss, send_sigterm, set_disk_fault, start, write_bytes,
 }
-import ./helpers { two_long_books, two_schools }
+import ./helpers { math_unsent, two_long_books, two_schools }
 
 with scenarios
 
@@ -110,6 +110,19 @@ test "a delivery is awaited for as long as --patience-days says" {
     expect atlas_status("reader") == "confirmed none awaited 0-2 missing 3-4"
     move_clock(day)
     expect atlas_status("reader") == "confirmed none awaited none missing 0-4"
+  })
+}
+
+test "without --patience-days, a delivery is awaited for 60 days" {
+  scenarios.run(main, settings: ["--listen", "127.0.0.1:8090", "TOKENS=reader:{token}"], () => {
+    sign_in("reader")
+    send_all(two_schools)
+    send_all(["LOAD 1 300 alto"])
+    move_clock(day * 59)
+    expect send("reader", "STATUS alto")
+      == ok(["WANTS math confirmed none awaited 0-2 missing 3-9"])
+    move_clock(day)
+    expect send("reader", "STATUS alto") == ok([math_unsent])
   })
 }
 

@@ -63,3 +63,13 @@ test "a silent school can get only a short last piece at each visit, until it co
   library.tell(["RECEIPT bajo 1 1 bio:6", "LOAD 11 1 bajo", "LOAD 12 1 bajo"])
   expect library.card_of(250) == "bio 0-1"
 }
+
+test "a far mark gets a silent school every piece" {
+  var library = two_schools_after(["CANCEL alto math", "WANT alto poems", "CANCEL bajo poems"])
+  library.tell(["FAR bajo yes"])
+  for (trip, card) in [(1, "bio 0-1,6"), (102, "bio 2-3,6"), (203, "bio 4-6")] {
+    expect carried(library.ask("LOAD {trip} 250 alto bajo")) == card
+    library.tell(["RECEIPT alto {trip} {trip} poems:none"])
+    library.ride_elsewhere(trip + 1, 100)
+  }
+}

@@ -113,6 +113,20 @@ test "a village starts afresh at a visit with no DROP line at all, unless that's
   expect library.far_held() == held
 }
 
+// README.md gives this limit.
+test "a full disk takes every card while it's given new dates, and no longer" {
+  var library = Library {}
+  library.tell(["BOOK poems 200 100", "VILLAGE alto", "VILLAGE bajo", "WANT bajo poems"])
+  for n in 1..=4 {
+    library.tell(["BOOK b{n} 2000 100", "WANT alto b{n}", "DUE alto b{n} 2027-03-01"])
+    expect carried(library.ask("LOAD {n} 1000 bajo alto")) == "b{n} 0-9"
+    library.tell(["RECEIPT alto {n} {n} b{n}:none"])
+  }
+
+  expect carried(library.ask("LOAD 5 1000 bajo alto")) == "b1 0-7, poems 0-1"
+  expect library.held_dates() == "b1 b2 b3 b4"
+}
+
 // README.md gives this limit, which is an exception to rule 7 in NOTES.md.
 test "a full disk that starts afresh between any two shared trips takes every shared card" {
   var library = two_schools_after(["FAR alto yes"])
