@@ -1,10 +1,10 @@
 // Carries out requests. Nothing here waits, so its tests need no fakes.
 import ./names { Name }
-import ./needs { Timing }
 import ./protocol { Command, Query }
 import ./receipts { Holding }
 import ./replies
 import ./state { State }
+import ./visits { Timing }
 
 // Whether the command is a receipt from this village that says this of this book.
 spec fn reports(command: Command, village: Name, title: Name, holding: Holding) -> Bool {

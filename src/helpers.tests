@@ -1,8 +1,8 @@
 // What the other test files share.
 import ./commands
-import ./needs { Timing }
 import ./protocol
 import ./state { State }
+import ./visits { Timing }
 
 pub const day = 24h
 

@@ -1,24 +1,14 @@
 // One village's request for one book, with what's known of its pieces.
 import bitset { BitSet }
 import ./books { Book }
-import ./card { Card }
 import ./dates { Due, DueDate }
+import ./drops { Drop, Fate }
 import ./far { FarMark }
 import ./names { Name }
 import ./past { Past }
-import ./receipts { Holding }
+import ./receipts { Holding, is_settled_by }
+import ./visits { is_open, Timing, Visit }
 import ./waste { Waste }
-
-// What a trip set out to leave at one village, for each book that the village lacked.
-pub data Visit { trip: Int, loaded_at: Moment, drops: Map<Name, Drop> }
-
-// `patience` is how long a delivery may go without a receipt.
-pub data Timing { now: Moment, patience: Duration }
-
-// A date far ahead came from a wrong clock, and mustn't keep a village waiting until then.
-fn Visit.is_overdue(self, timing: Timing) -> Bool {
-  timing.now - @loaded_at >= timing.patience or @loaded_at - timing.now >= timing.patience
-}
 
 pub data Need {
   title: Name,
@@ -34,33 +24,6 @@ pub data Need {
 
 pub data DatedNeed { date: DueDate, village: Name, need: Need }
 
-// Whether a trip is still waited for: there's no receipt from it or a later one, and its date is
-// nearer to now than the patience.
-pub spec fn is_open(trip: Int, loaded_at: Moment, newest: Holding?, timing: Timing) -> Bool {
-  is_settled = newest is some(holding) and trip <= holding.stamp.trip
-  not is_settled
-    and timing.now - loaded_at < timing.patience
-    and loaded_at - timing.now < timing.patience
-}
-
-pub spec fn Visit.brought(self, title: Name, piece: Int) -> Bool {
-  @drops.get(title) is some(drop) and drop.pieces.has(piece)
-}
-
-// Whether the visit left a piece of the book, and a receipt from then or later lists none of them.
-spec fn Visit.was_all_lost(self, title: Name, newest: Holding?) -> Bool {
-  holding = newest else return false
-  left_any = any piece: Int { @brought(title, piece) }
-  kept_any = any piece: Int { @brought(title, piece) and holding.pieces.has(piece) }
-  left_any and @trip <= holding.stamp.trip and not kept_any
-}
-
-// Whether the visit left a piece of the book, and a receipt has answered it.
-spec fn Visit.can_decide_hold(self, title: Name, newest: Holding?) -> Bool {
-  left_any = any piece: Int { @brought(title, piece) }
-  left_any and newest is some(holding) and @trip <= holding.stamp.trip
-}
-
 // The trip of the latest visit that can decide a hold, if it was all lost. If none of these visits
 // can, the verdict on those before them stands. Nothing counts from before a visit with no drop.
 spec fn lost_trip_of(before: Int?, visits: [Visit], title: Name, newest: Holding?) -> Int? {
@@ -73,42 +36,12 @@ spec fn lost_trip_of(before: Int?, visits: [Visit], title: Name, newest: Holding
   }
 }
 
-spec fn Visit.ends_wait(self, title: Name, newest: Holding?) -> Bool {
-  drop = @drops.get(title) else return true
-  drop.outlook != :unfinished or drop.has_overdue or @was_all_lost(title, newest)
-}
-
 // Whether `wait` counts the visits since the last that ended it, or else adds them all to `before`.
 spec fn is_wait(wait: Int, before: Int, visits: [Visit], title: Name, newest: Holding?) -> Bool {
   start = visits.size - wait
   is_unbroken = every at, visit in visits { at < start or not visit.ends_wait(title, newest) }
   follows_end = visits.get(start - 1) is some(visit) and visit.ends_wait(title, newest)
   is_unbroken and (follows_end or wait == before + visits.size)
-}
-
-// A receipt from that trip or a later one settles a delivery: what isn't listed was lost.
-pub fn is_settled_by(newest: Holding?, trip: Int) -> Bool {
-  newest is some(holding) and holding.stamp.trip >= trip
-}
-
-// What a village's newest receipt says of the pieces that one visit left.
-pub type Fate =
-  | undecided  // The visit left no piece, or the receipt is from before it.
-  | some_kept
-  | all_lost
-
-pub fn Drop.fate(self, trip: Int, newest: Holding?) -> Fate {
-  spec is_answered = newest is some(answer) and trip <= answer.stamp.trip
-
-  claim (result is not :undecided) == (is_answered and any piece: Int { @pieces.has(piece) })
-  claim (result is :some_kept)
-    == (is_answered
-      and newest is some(answer)
-      and any piece: Int { @pieces.has(piece) and answer.pieces.has(piece) })
-
-  holding = newest else return :undecided
-  if not is_settled_by(newest, trip) or @pieces.is_empty() { return :undecided }
-  if @pieces.has_any(holding.pieces) { :some_kept } else { :all_lost }
 }
 
 // The latest visit with a known fate decides a hold. This returns its trip, if it was all lost.
@@ -250,46 +183,4 @@ pub fn Need.perhaps_missing(self) -> BitSet { without(@missing(), @surely_missin
 fn without(take pieces: BitSet, others: BitSet) -> BitSet {
   pieces.remove_all(others)
   pieces
-}
-
-// Whether a village will have the whole book once the card has been there.
-pub type Outlook =
-  | finishes
-  | likely  // It will, if the awaited pieces did arrive.
-  | unfinished
-
-// The pieces of one book to copy from the card at one stop, and whether any was overdue at loading.
-pub data Drop { pieces: BitSet, outlook: Outlook, has_overdue: Bool = false }
-
-pub fn Need.drop_from(self, load: Card) -> Drop {
-  spec count = @book.piece_count()
-
-  // A stop gets all that it hasn't confirmed of what's on the card, whoever that was loaded for.
-  claim every piece: Int {
-    result.pieces.has(piece)
-      == (0 <= piece < count and load.has(@title, piece) and not @confirmed.has(piece))
-  }
-
-  // **A book is promised** exactly when each piece is on the village's receipt or on the card.
-  claim (result.outlook is :finishes)
-    == every piece in 0..count { @confirmed.has(piece) or load.has(@title, piece) }
-  claim (result.outlook is not :unfinished) == every piece in 0..count {
-    @confirmed.has(piece) or load.has(@title, piece) or @awaited.has(piece)
-  }
-
-  claim result.has_overdue == any piece: Int { result.pieces.has(piece) and @overdue.has(piece) }
-
-  loaded = load.pieces_of(@title)
-  var pieces = @unconfirmed()
-  outlook: Outlook = if loaded.has_all(pieces) {
-    :finishes
-  } else if loaded.has_all(@missing()) {
-    :likely
-  } else {
-    :unfinished
-  }
-
-  pieces.retain_all(loaded)
-  has_overdue = pieces.has_any(@overdue)
-  Drop { pieces, outlook, has_overdue }
 }

@@ -1,8 +1,9 @@
 // What's remembered of one village's request from the trips that are too old to keep.
 import bitset { BitSet }
 import bytes { Bytes }
+import ./drops { Drop }
 import ./last_sent { LastSent }
-import ./needs { Drop }
+import ./needs
 import ./receipts { Holding }
 
 // One LOAD can rewrite tens of thousands of these, so each has to stay small. `lost_trip` is the
@@ -24,7 +25,7 @@ pub fn Past.add_visit(edit self, trip: Int, drop: Drop?, newest: Holding?) {
   @lost_trip = needs.lost_trip_after(@lost_trip, trip, fate)
 
   // A receipt that settles this visit has settled those before it too, and for good.
-  if needs.is_settled_by(newest, trip) {
+  if receipts.is_settled_by(newest, trip) {
     @last_sent = LastSent {}
   } else {
     @last_sent.record(sent.pieces, trip)

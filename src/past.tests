@@ -1,7 +1,8 @@
 import random
 import ./books { Book, max_pieces }
-import ./needs { Need, Timing }
+import ./needs { Need }
 import ./receipts { Stamp }
+import ./visits { Timing }
 import ./waste { Waste }
 
 test "a piece is remembered once, with the last trip that had it" {

@@ -2,8 +2,9 @@
 import ./books { Book, ByteCount }
 import ./card { Card, Cargo }
 import ./dates { DueDate }
+import ./drops { Drop, Outlook }
 import ./names { Name }
-import ./needs { Drop, Need }
+import ./needs { Need }
 import ./planner
 
 pub const max_stops = 32
@@ -66,6 +67,40 @@ pub spec fn are_drops_for(drops: Map<Name, Drop>, wanted: [Need], cargo: Map<Nam
   }
 }
 
+fn drop_for(need: Need, load: Card) -> Drop {
+  spec count = need.book.piece_count()
+
+  // A stop gets all that it hasn't confirmed of what's on the card, whoever that was loaded for.
+  claim every piece: Int {
+    result.pieces.has(piece)
+      == (0 <= piece < count and load.has(need.title, piece) and not need.confirmed.has(piece))
+  }
+
+  // **A book is promised** exactly when each piece is on the village's receipt or on the card.
+  claim (result.outlook is :finishes)
+    == every piece in 0..count { need.confirmed.has(piece) or load.has(need.title, piece) }
+  claim (result.outlook is not :unfinished) == every piece in 0..count {
+    need.confirmed.has(piece) or load.has(need.title, piece) or need.awaited.has(piece)
+  }
+
+  claim result.has_overdue
+    == any piece: Int { result.pieces.has(piece) and need.overdue.has(piece) }
+
+  loaded = load.pieces_of(need.title)
+  var pieces = need.unconfirmed()
+  outlook: Outlook = if loaded.has_all(pieces) {
+    :finishes
+  } else if loaded.has_all(need.missing()) {
+    :likely
+  } else {
+    :unfinished
+  }
+
+  pieces.retain_all(loaded)
+  has_overdue = pieces.has_any(need.overdue)
+  Drop { pieces, outlook, has_overdue }
+}
+
 fn drops_for(wanted: [Need], load: Card) -> Map<Name, Drop> {
   claim are_drops_for(result, wanted, load.cargo)
 
@@ -78,7 +113,7 @@ fn drops_for(wanted: [Need], load: Card) -> Map<Name, Drop> {
     }
 
     if need.unconfirmed().is_empty() { continue }
-    drop = need.drop_from(load)
+    drop = drop_for(need, load)
     prove need.lacks_any()
     prove is_drop_for(drop, need, load.cargo)
     drops[need.title] = drop

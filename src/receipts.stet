@@ -27,6 +27,11 @@ pub spec fn Holding.contradicts(self, known: Holding?) -> Bool {
     and not every piece: Int { @pieces.has(piece) == earlier.pieces.has(piece) }
 }
 
+// A receipt from that trip or a later one settles a delivery: what isn't listed was lost.
+pub fn is_settled_by(newest: Holding?, trip: Int) -> Bool {
+  newest is some(holding) and holding.stamp.trip >= trip
+}
+
 pub type Verdict =
   | recorded     // It's the newest word on this book.
   | stale        // A newer receipt has already come.

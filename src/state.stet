@@ -6,13 +6,15 @@ import server/store
 import ./books { Book }
 import ./card { Cargo }
 import ./dates { Due, DueDate }
+import ./drops { Drop }
 import ./far { FarMark }
 import ./names { Name }
-import ./needs { DatedNeed, Drop, Need, Timing, Visit }
+import ./needs { DatedNeed, Need }
 import ./plans { carries, Plan, Route, Stop }
 import ./receipts { Holding, Receipts, Verdict }
 import ./rejection { Rejection }
 import ./trips { Trip, Trips }
+import ./visits { is_open, Timing, Visit }
 import ./waste { Waste }
 
 const max_books = 10_000

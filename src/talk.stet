@@ -8,10 +8,10 @@ import server/listener
 import server/rules
 import server/saved_state
 import ./commands
-import ./needs { Timing }
 import ./protocol
 import ./rejection { Rejection }
 import ./state { database }
+import ./visits { Timing }
 
 const max_greeting_size = 1 << 10
 const max_line_size = 64 << 10

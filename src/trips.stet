@@ -1,11 +1,12 @@
 // The recent trips, each with the plan that its card was loaded by.
 import server/store
+import ./drops { Drop }
 import ./names { Name }
-import ./needs { Drop, Visit }
 import ./past { Past }
 import ./plans { Plan, Stop }
 import ./receipts { Receipts }
 import ./rejection { Rejection }
+import ./visits { Visit }
 import ./waste { Waste }
 
 const trips_kept = 100

@@ -14,7 +14,7 @@ spec fn State.is_awaited(self, village: Name, title: Name, piece: Int, timing: T
       and trip.drops_at(village) is some(drops)
       and drops.get(title) is some(drop)
       and drop.pieces.has(piece)
-      and needs.is_open(number, trip.loaded_at, @receipts.known(village, title), timing)
+      and is_open(number, trip.loaded_at, @receipts.known(village, title), timing)
   }
 }
 

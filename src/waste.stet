@@ -1,8 +1,9 @@
 // Judges each visit as a whole, so that a school that keeps nothing can't escape its holds by
 // asking for new books.
+import ./drops { Fate }
 import ./names { Name }
-import ./needs { Fate, Visit }
 import ./receipts { Holding, Receipts }
+import ./visits { Visit }
 
 const visits_to_hold = 2
 
