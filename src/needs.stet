@@ -2,11 +2,12 @@
 import bitset { BitSet }
 import ./books { Book }
 import ./dates { Due, DueDate }
-import ./drops { Drop, Fate }
+import ./drops { Drop }
 import ./far { FarMark }
 import ./names { Name }
 import ./past { Past }
 import ./receipts { Holding, is_settled_by }
+import ./tally { is_wait, lost_trip_of }
 import ./visits { is_open, Timing, Visit }
 import ./waste { Waste }
 
@@ -24,44 +25,9 @@ pub data Need {
 
 pub data DatedNeed { date: DueDate, village: Name, need: Need }
 
-// The trip of the latest visit that can decide a hold, if it was all lost. If none of these visits
-// can, the verdict on those before them stands. Nothing counts from before a visit with no drop.
-spec fn lost_trip_of(before: Int?, visits: [Visit], title: Name, newest: Holding?) -> Int? {
-  latest = visits.last() else return before
-  if not latest.drops.has(title) { return none }
-  if latest.can_decide_hold(title, newest) {
-    if latest.was_all_lost(title, newest) { latest.trip } else { none }
-  } else {
-    lost_trip_of(before, visits[..visits.size - 1], title, newest)
-  }
-}
-
-// Whether `wait` counts the visits since the last that ended it, or else adds them all to `before`.
-spec fn is_wait(wait: Int, before: Int, visits: [Visit], title: Name, newest: Holding?) -> Bool {
-  start = visits.size - wait
-  is_unbroken = every at, visit in visits { at < start or not visit.ends_wait(title, newest) }
-  follows_end = visits.get(start - 1) is some(visit) and visit.ends_wait(title, newest)
-  is_unbroken and (follows_end or wait == before + visits.size)
-}
-
-// The latest visit with a known fate decides a hold. This returns its trip, if it was all lost.
-pub fn lost_trip_after(lost_trip: Int?, trip: Int, fate: Fate) -> Int? {
-  match fate {
-    :undecided => lost_trip
-    :some_kept => none
-    :all_lost => trip
-  }
-}
-
 // A date or a mark is held only by trips that were loaded after it was set.
 fn is_held_since(last_trip: Size, lost_trip: Int?, waste: Waste) -> Bool {
   (lost_trip is some(trip) and trip > last_trip) or waste.holds(last_trip)
-}
-
-// A visit ends a wait unless it leaves the book unfinished. Leaving an overdue piece ends it too,
-// or a silent school would stay at the head of the line.
-pub fn wait_after(trips_waited: Size, drop: Drop) -> Size {
-  if drop.outlook is :unfinished and not drop.has_overdue { trips_waited + 1 } else { 0 }
 }
 
 // `past` sums up the visits that came before those in `visits`. `waste` covers them all.
@@ -88,7 +54,8 @@ pub fn Need.new(
       })
   }
 
-  // **A visit whose pieces were all lost ends the wait,** since the school has had its turn.
+  // **The wait counts the latest visits in a row** that left the book unfinished, left no overdue
+  // piece and weren't all lost.
   claim is_wait(result.trips_waited, past.trips_waited, visits, title, newest)
 
   // **A request is held** exactly when its deciding visit was all lost, or its village's latest two
@@ -106,8 +73,8 @@ pub fn Need.new(
       and not waste.holds(mark.last_trip))
 
   confirmed = newest?.pieces else BitSet()
-  var need = Need { title, book, confirmed, trips_waited: past.trips_waited, due: due?.date }
-  var lost_trip = past.lost_trip
+  var need = Need { title, book, confirmed, due: due?.date }
+  var tally = past.tally()
   need.overdue = past.last_sent.after(newest?.stamp.trip else 0)
 
   for at, visit in visits {
@@ -117,30 +84,24 @@ pub fn Need.new(
       }
     }
 
-    invariant is_wait(need.trips_waited, past.trips_waited, visits[..at], title, newest)
-    invariant lost_trip == lost_trip_of(past.lost_trip, visits[..at], title, newest)
+    invariant is_wait(tally.trips_waited, past.trips_waited, visits[..at], title, newest)
+    invariant tally.lost_trip == lost_trip_of(past.lost_trip, visits[..at], title, newest)
 
-    // There's no drop for a book that's complete or isn't wanted, and it then starts afresh.
-    drop = visit.drops.get(title) else {
-      need.trips_waited = 0
-      lost_trip = none
-      continue
-    }
+    drop: read Drop? = visit.drops.get(title)  // Without `read`, every drop would be copied.
+    tally = tally.after_visit(visit.trip, drop, newest)
 
-    need.trips_waited = wait_after(need.trips_waited, drop)
-    if is_settled_by(newest, visit.trip) {
-      fate = drop.fate(visit.trip, newest)
-      if fate is :all_lost { need.trips_waited = 0 }
-      lost_trip = lost_trip_after(lost_trip, visit.trip, fate)
-    } else if visit.is_overdue(timing) {
-      need.overdue.add_all(drop.pieces)
+    sent = drop else continue
+    if is_settled_by(newest, visit.trip) { continue }
+    if visit.is_overdue(timing) {
+      need.overdue.add_all(sent.pieces)
     } else {
-      need.awaited.add_all(drop.pieces)
+      need.awaited.add_all(sent.pieces)
     }
   }
 
-  need.is_held = due is some(dated) and is_held_since(dated.last_trip, lost_trip, waste)
-  need.is_far = far_mark is some(mark) and not is_held_since(mark.last_trip, lost_trip, waste)
+  need.trips_waited = tally.trips_waited
+  need.is_held = due is some(dated) and is_held_since(dated.last_trip, tally.lost_trip, waste)
+  need.is_far = far_mark is some(mark) and not is_held_since(mark.last_trip, tally.lost_trip, waste)
   need.awaited.remove_all(need.confirmed)
   need.overdue.retain_all(need.missing())
   need

@@ -3,29 +3,26 @@ import bitset { BitSet }
 import bytes { Bytes }
 import ./drops { Drop }
 import ./last_sent { LastSent }
-import ./needs
-import ./receipts { Holding }
+import ./receipts { Holding, is_settled_by }
+import ./tally { Tally }
 
-// One LOAD can rewrite tens of thousands of these, so each has to stay small. `lost_trip` is the
-// latest visit that left a piece and was answered in time, if it was all lost.
+// One LOAD can rewrite tens of thousands of these, so each has to stay small. `trips_waited` and
+// `lost_trip` are the Tally of those trips' visits.
 pub data Past { trips_waited: Size = 0, last_sent: LastSent = LastSent {}, lost_trip: Int? = none }
+
+pub fn Past.tally(self) -> Tally { Tally { trips_waited: @trips_waited, lost_trip: @lost_trip } }
 
 // Visits have to be added oldest first. `drop` is none if the village didn't lack the book then.
 // The visit is judged for the last time here, by the village's newest receipt for the book.
 pub fn Past.add_visit(edit self, trip: Int, drop: Drop?, newest: Holding?) {
-  sent = drop else {
-    @trips_waited = 0
-    @lost_trip = none
-    return
-  }
+  Tally { trips_waited, lost_trip } = @tally().after_visit(trip, drop, newest)
+  @trips_waited = trips_waited
+  @lost_trip = lost_trip
 
-  @trips_waited = needs.wait_after(@trips_waited, sent)
-  fate = sent.fate(trip, newest)
-  if fate is :all_lost { @trips_waited = 0 }
-  @lost_trip = needs.lost_trip_after(@lost_trip, trip, fate)
+  sent = drop else return
 
   // A receipt that settles this visit has settled those before it too, and for good.
-  if receipts.is_settled_by(newest, trip) {
+  if is_settled_by(newest, trip) {
     @last_sent = LastSent {}
   } else {
     @last_sent.record(sent.pieces, trip)

@@ -1,0 +1,58 @@
+// What one visit does to a request's wait and to its own hold. Kept trips and dropped ones both
+// follow this rule.
+import ./drops { Drop }
+import ./names { Name }
+import ./receipts { Holding }
+import ./visits { Visit }
+
+// What a request's visits add up to. `lost_trip` is the latest that left it a piece and has been
+// answered, if that visit was all lost.
+pub data Tally { trips_waited: Size = 0, lost_trip: Int? = none }
+
+// Visits have to be counted oldest first. `newest` is the village's newest receipt for the book.
+pub fn Tally.after_visit(self, trip: Int, drop: read Drop?, newest: Holding?) -> Tally {
+  // There's no drop for a book that's complete or isn't wanted, and it then starts afresh.
+  sent = drop else return Tally {}
+  fate = sent.fate(trip, newest)
+
+  // A school that got an overdue piece, or lost all that it got, has had its turn. Otherwise a
+  // silent school or a full disk would stay at the head of the line.
+  ends_wait = sent.outlook is not :unfinished or sent.has_overdue or fate is :all_lost
+
+  Tally {
+    trips_waited: if ends_wait { 0 } else { @trips_waited + 1 },
+    lost_trip: match fate {
+      :undecided => @lost_trip
+      :some_kept => none
+      :all_lost => trip
+    },
+  }
+}
+
+// ## Terms for the claims
+
+// The trip of the latest visit that can decide a hold, if it was all lost. If none of these visits
+// can, the verdict on those before them stands. Nothing counts from before a visit with no drop.
+pub spec fn lost_trip_of(before: Int?, visits: [Visit], title: Name, newest: Holding?) -> Int? {
+  latest = visits.last() else return before
+  if not latest.drops.has(title) { return none }
+  if latest.can_decide_hold(title, newest) {
+    if latest.was_all_lost(title, newest) { latest.trip } else { none }
+  } else {
+    lost_trip_of(before, visits[..visits.size - 1], title, newest)
+  }
+}
+
+// Whether `wait` counts the visits since the last that ended it, or else adds them all to `before`.
+pub spec fn is_wait(
+  wait: Int,
+  before: Int,
+  visits: [Visit],
+  title: Name,
+  newest: Holding?,
+) -> Bool {
+  start = visits.size - wait
+  is_unbroken = every at, visit in visits { at < start or not visit.ends_wait(title, newest) }
+  follows_end = visits.get(start - 1) is some(visit) and visit.ends_wait(title, newest)
+  is_unbroken and (follows_end or wait == before + visits.size)
+}
