@@ -19,16 +19,14 @@ pub data Need {
   overdue: BitSet = BitSet(),  // sent since that receipt, but too long ago to count on
   trips_waited: Size = 0,      // visits since it was last finished, or had its turn
   due: DueDate? = none,
-  is_held: Bool = false,  // It has a date, but that's held by this book's loss or its village's.
-  is_far: Bool = false,   // Its village is marked, and the mark isn't held for this book.
+  is_far: Bool = false,  // Its village is marked.
+
+  // A date or a mark that's held stays on record, but the request is planned as if it had none.
+  is_date_held: Bool = false,
+  is_mark_held: Bool = false,
 }
 
 pub data DatedNeed { date: DueDate, village: Name, need: Need }
-
-// A date or a mark is held only by trips that were loaded after it was set.
-fn is_held_since(last_trip: Size, lost_trip: Int?, waste: Waste) -> Bool {
-  (lost_trip is some(trip) and trip > last_trip) or waste.holds(last_trip)
-}
 
 // `past` sums up the visits that came before those in `visits`. `waste` covers them all.
 pub fn Need.new(
@@ -58,22 +56,20 @@ pub fn Need.new(
   // piece and weren't all lost.
   claim is_wait(result.trips_waited, past.trips_waited, visits, title, newest)
 
-  // **A request is held** exactly when its deciding visit was all lost, or its village's latest two
-  // were wasted, and it had its date then.
-  claim result.due == due?.date
+  claim result.due == due?.date and result.is_far == (far_mark is not none)
+
+  // **A date or a mark is held** exactly when the book's deciding visit was all lost, or its
+  // village's latest two were wasted, and those were loaded after it was set.
   spec lost = lost_trip_of(past.lost_trip, visits, title, newest)
-  claim result.is_held
+  claim result.is_date_held
     == (due is some(dated)
       and ((lost is some(trip) and trip > dated.last_trip) or waste.holds(dated.last_trip)))
-
-  // A far village's request keeps its place, unless such visits were loaded after the mark.
-  claim result.is_far
+  claim result.is_mark_held
     == (far_mark is some(mark)
-      and not (lost is some(trip) and trip > mark.last_trip)
-      and not waste.holds(mark.last_trip))
+      and ((lost is some(trip) and trip > mark.last_trip) or waste.holds(mark.last_trip)))
 
   confirmed = newest?.pieces else BitSet()
-  var need = Need { title, book, confirmed, due: due?.date }
+  var need = Need { title, book, confirmed, due: due?.date, is_far: far_mark is not none }
   var tally = past.tally()
   need.overdue = past.last_sent.after(newest?.stamp.trip else 0)
 
@@ -100,17 +96,18 @@ pub fn Need.new(
   }
 
   need.trips_waited = tally.trips_waited
-  need.is_held = due is some(dated) and is_held_since(dated.last_trip, tally.lost_trip, waste)
-  need.is_far = far_mark is some(mark) and not is_held_since(mark.last_trip, tally.lost_trip, waste)
+  need.is_date_held = due is some(dated) and tally.holds(dated.last_trip, waste)
+  need.is_mark_held = far_mark is some(mark) and tally.holds(mark.last_trip, waste)
   need.awaited.remove_all(need.confirmed)
   need.overdue.retain_all(need.missing())
   need
 }
 
-// The date to plan by. A held request keeps its date, but is planned as if it had none.
 pub fn Need.planned_date(self) -> DueDate? {
-  if @is_held { none } else { @due }
+  if @is_date_held { none } else { @due }
 }
+
+pub fn Need.is_planned_as_far(self) -> Bool { @is_far and not @is_mark_held }
 
 pub spec fn Need.lacks(self, piece: Int) -> Bool {
   0 <= piece < @book.piece_count() and not @confirmed.has(piece)
@@ -123,7 +120,7 @@ pub spec fn Need.surely_misses(self, piece: Int) -> Bool {
 }
 
 pub spec fn Need.is_due_by(self, date: DueDate) -> Bool {
-  not @is_held and @due is some(own) and own <= date
+  not @is_date_held and @due is some(own) and own <= date
 }
 
 pub spec fn Need.lacks_any(self) -> Bool {

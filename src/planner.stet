@@ -178,7 +178,9 @@ fn earliest_first(wanted: [Need], favors_far: Bool) -> List<Turn> {
     turns.push(Turn { date, bytes: need.book.size_of(need.surely_missing()), need: index })
   }
 
-  turns.sort_by(turn => (turn.date, favors_far and not wanted[turn.need].is_far, turn.bytes))
+  turns.sort_by(
+    turn => (turn.date, favors_far and not wanted[turn.need].is_planned_as_far(), turn.bytes)
+  )
   turns
 }
 
@@ -206,16 +208,16 @@ fn serve_far(edit load: Card, wanted: [Need]) {
 
 // In a tie, the earlier request wins.
 fn smallest_far_first(wanted: [Need]) -> List<FarTurn> {
-  claim every turn in result { wanted.get(turn.need)?.is_far == true }
+  claim every turn in result { wanted.get(turn.need)?.is_planned_as_far() == true }
   claim every index, need in wanted {
-    if need.is_far {
+    if need.is_planned_as_far() {
       any turn in result { turn.need == index }
     }
   }
 
   var turns = List<FarTurn>()
   for index, need in wanted {
-    if need.is_far {
+    if need.is_planned_as_far() {
       turns.push(FarTurn { bytes: need.book.size_of(need.surely_missing()), need: index })
     }
   }
@@ -453,7 +455,7 @@ spec fn has_had_turn(need: Need, date: DueDate, wanted: [Need], load: Card) -> B
 
 spec fn serves_dates_first(wanted: [Need], load: Card) -> Bool {
   every need in wanted {
-    if not need.is_held and need.due is some(date) { has_had_turn(need, date, wanted, load) }
+    if not need.is_date_held and need.due is some(date) { has_had_turn(need, date, wanted, load) }
   }
 }
 
@@ -462,7 +464,8 @@ spec fn has_only_dated_or_far(wanted: [Need], load: Card) -> Bool {
     if load.has(title, piece) {
       any need in wanted {
         need.title == title
-          and (need.is_far or (need.due is not none and not need.is_held))
+          and ((need.is_far and not need.is_mark_held)
+            or (need.due is not none and not need.is_date_held))
           and need.surely_misses(piece)
       }
     }
@@ -481,7 +484,7 @@ spec fn is_far_turn(wanted: [Need], part: Card) -> Bool {
   has_only_wanted_books(wanted, part)
     and has_only_dated_or_far(wanted, part)
     and every need in wanted {
-      if need.is_far { has_no_room_for(need, part) }
+      if need.is_far and not need.is_mark_held { has_no_room_for(need, part) }
     }
 }
 

@@ -26,18 +26,18 @@ pub fn plan_lines(plan: Plan) -> List<Text> {
 }
 
 pub fn status_lines(wanted: [Need], is_far: Bool) -> List<Text> {
-  var lines = wanted.map(need => status_line(need, is_far))
+  var lines = wanted.map(status_line)
   if is_far { lines.push("FAR") }
   lines
 }
 
-fn status_line(need: Need, is_marked: Bool) -> Text {
+fn status_line(need: Need) -> Text {
   confirmed = pieces.format(need.confirmed)
   awaited = pieces.format(need.awaited)
   missing = pieces.format(need.missing())
   var line: Text = "WANTS {need.title} confirmed {confirmed} awaited {awaited} missing {missing}"
   if need.due is some(date) { line += " due {date}" }
-  if is_marked and not need.is_far and not need.unconfirmed().is_empty() { line += " far-held" }
+  if need.is_mark_held and not need.unconfirmed().is_empty() { line += " far-held" }
   line
 }
 
@@ -45,7 +45,7 @@ pub fn due_line(dated: DatedNeed) -> Text {
   DatedNeed { date, village, need } = dated
   missing = need.book.size_of(need.missing())
   awaited = need.book.size_of(need.awaited)
-  state = if need.is_held { "held" } else { "open" }
+  state = if need.is_date_held { "held" } else { "open" }
   "DUE {village} {need.title} {date} {missing} {awaited} {state}"
 }
 

@@ -1,9 +1,9 @@
-// What one visit does to a request's wait and to its own hold. Kept trips and dropped ones both
-// follow this rule.
+// The rules for a request's wait and its holds. Kept trips and dropped ones both follow them.
 import ./drops { Drop }
 import ./names { Name }
 import ./receipts { Holding }
 import ./visits { Visit }
+import ./waste { Waste }
 
 // What a request's visits add up to. `lost_trip` is the latest that left it a piece and has been
 // answered, if that visit was all lost.
@@ -27,6 +27,12 @@ pub fn Tally.after_visit(self, trip: Int, drop: read Drop?, newest: Holding?) ->
       :all_lost => trip
     },
   }
+}
+
+// Whether a date or a mark is held, by its book's own loss or by its village's wasted visits. It
+// was set when `last_trip` was the last to be loaded, and only later trips count against it.
+pub fn Tally.holds(self, last_trip: Size, waste: Waste) -> Bool {
+  (@lost_trip is some(trip) and trip > last_trip) or waste.holds(last_trip)
 }
 
 // ## Terms for the claims

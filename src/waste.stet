@@ -7,6 +7,12 @@ import ./visits { Visit }
 
 const visits_to_hold = 2
 
+type VisitVerdict =
+  | kept  // The school kept a piece of some book.
+  // It isn't known to have kept any, and lost all of one book's. Others may be unanswered.
+  | wasted
+  | skipped  // No receipt has answered a piece that the visit left.
+
 // The trips of a village's latest two judged visits, as far back as they were wasted.
 pub data Waste { trips: List<Int> = [] }
 
@@ -36,10 +42,10 @@ pub fn Waste.after(self, visits: [Visit], village: Name, receipts: Receipts) -> 
     invariant trips == wasted_trips(@trips, visits[..at], village, receipts)
 
     if visit.drops.is_empty() { trips.clear() }  // A village that lacked nothing starts afresh.
-    match fate_of(visit, village, receipts, edit found) {
-      :undecided => {}
-      :some_kept => trips.clear()
-      :all_lost => trips.push(visit.trip)
+    match judge_visit(visit, village, receipts, edit found) {
+      :kept => trips.clear()
+      :wasted => trips.push(visit.trip)
+      :skipped => {}
     }
   }
 
@@ -47,32 +53,32 @@ pub fn Waste.after(self, visits: [Visit], village: Name, receipts: Receipts) -> 
 }
 
 // `found` has the receipts that have been looked up so far, since each visit needs the same ones.
-fn fate_of(
+fn judge_visit(
   visit: Visit,
   village: Name,
   receipts: Receipts,
   edit found: Map<Name, Holding?>,
-) -> Fate {
+) -> VisitVerdict {
   proved require agrees_with(found, village, receipts)
 
   claim agrees_with(found, village, receipts)
-  claim (result is :some_kept) == has_book(visit, :some_kept, village, receipts)
-  claim if result is not :some_kept {
-    (result is :all_lost) == has_book(visit, :all_lost, village, receipts)
+  claim (result is :kept) == has_book(visit, :some_kept, village, receipts)
+  claim if result is not :kept {
+    (result is :wasted) == has_book(visit, :all_lost, village, receipts)
   }
 
-  var fate = Fate.undecided
+  var verdict = VisitVerdict.skipped
   for title, drop in visit.drops {
     if drop.pieces.is_empty() { continue }
     newest = found.get_or_insert_by(title, () => receipts.holding(village, title))
     match drop.fate(visit.trip, newest) {
       :undecided => {}
-      :some_kept => return :some_kept
-      :all_lost => fate = :all_lost
+      :some_kept => return :kept
+      :all_lost => verdict = :wasted
     }
   }
 
-  fate
+  verdict
 }
 
 // ## Terms for the claims
