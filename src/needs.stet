@@ -7,7 +7,6 @@ import ./far { FarMark }
 import ./names { Name }
 import ./past { Past }
 import ./receipts { Holding, is_settled_by }
-import ./tally { is_wait, lost_trip_of }
 import ./visits { is_open, Timing, Visit }
 import ./waste { Waste }
 
@@ -28,60 +27,61 @@ pub data Need {
 
 pub data DatedNeed { date: DueDate, village: Name, need: Need }
 
-// `past` sums up the visits that came before those in `visits`. `waste` covers them all.
-pub fn Need.new(
+// What's saved about one request. `newest` is its village's newest receipt for the book.
+pub data SavedRequest {
   title: Name,
   book: Book,
-  due: Due?,
-  far_mark: FarMark?,
+  due: Due? = none,
+  far_mark: FarMark? = none,
   newest: Holding?,
   past: Past,
-  visits: [Visit],
-  waste: Waste,
-  timing: Timing,
-) -> Need {
-  claim result.title == title and result.book == book
+}
+
+// What all of one village's requests share. `visits` has just the kept trips, oldest first, while
+// `waste` covers the dropped ones too.
+pub data VillageHistory { visits: List<Visit> = [], waste: Waste = Waste {} }
+
+pub fn Need.new(request: SavedRequest, history: VillageHistory, timing: Timing) -> Need {
+  claim result.title == request.title and result.book == request.book
+  claim result.due == request.due?.date and result.is_far == (request.far_mark is not none)
   claim every piece: Int {
-    result.confirmed.has(piece) == (newest is some(holding) and holding.pieces.has(piece))
+    result.confirmed.has(piece) == (request.newest is some(holding) and holding.pieces.has(piece))
   }
 
   claim every piece: Int {
     result.awaited.has(piece)
-      == (not result.confirmed.has(piece) and any visit in visits {
-        visit.brought(title, piece) and is_open(visit.trip, visit.loaded_at, newest, timing)
-      })
+      == (not result.confirmed.has(piece) and request.is_on_its_way(piece, history.visits, timing))
   }
 
   // **The wait counts the latest visits in a row** that left the book unfinished, left no overdue
   // piece and weren't all lost.
-  claim is_wait(result.trips_waited, past.trips_waited, visits, title, newest)
-
-  claim result.due == due?.date and result.is_far == (far_mark is not none)
+  claim request.has_wait(result.trips_waited, history.visits)
 
   // **A date or a mark is held** exactly when the book's deciding visit was all lost, or its
   // village's latest two were wasted, and those were loaded after it was set.
-  spec lost = lost_trip_of(past.lost_trip, visits, title, newest)
   claim result.is_date_held
-    == (due is some(dated)
-      and ((lost is some(trip) and trip > dated.last_trip) or waste.holds(dated.last_trip)))
+    == (request.due is some(due) and request.is_held(due.last_trip, history))
   claim result.is_mark_held
-    == (far_mark is some(mark)
-      and ((lost is some(trip) and trip > mark.last_trip) or waste.holds(mark.last_trip)))
+    == (request.far_mark is some(mark) and request.is_held(mark.last_trip, history))
 
-  confirmed = newest?.pieces else BitSet()
-  var need = Need { title, book, confirmed, due: due?.date, is_far: far_mark is not none }
+  SavedRequest { title, book, due, far_mark, newest, past } = request
+  var need = Need {
+    title,
+    book,
+    confirmed: newest?.pieces else BitSet(),
+    overdue: past.last_sent.after(newest?.stamp.trip else 0),
+    due: due?.date,
+    is_far: far_mark is not none,
+  }
+
   var tally = past.tally()
-  need.overdue = past.last_sent.after(newest?.stamp.trip else 0)
-
-  for at, visit in visits {
+  for at, visit in history.visits {
     invariant every piece: Int {
-      need.awaited.has(piece) == any earlier in visits[..at] {
-        earlier.brought(title, piece) and is_open(earlier.trip, earlier.loaded_at, newest, timing)
-      }
+      need.awaited.has(piece) == request.is_on_its_way(piece, history.visits[..at], timing)
     }
 
-    invariant is_wait(tally.trips_waited, past.trips_waited, visits[..at], title, newest)
-    invariant tally.lost_trip == lost_trip_of(past.lost_trip, visits[..at], title, newest)
+    invariant request.has_wait(tally.trips_waited, history.visits[..at])
+    invariant tally.lost_trip == request.lost_trip(history.visits[..at])
 
     drop: read Drop? = visit.drops.get(title)  // Without `read`, every drop would be copied.
     tally = tally.after_visit(visit.trip, drop, newest)
@@ -96,8 +96,8 @@ pub fn Need.new(
   }
 
   need.trips_waited = tally.trips_waited
-  need.is_date_held = due is some(dated) and tally.holds(dated.last_trip, waste)
-  need.is_mark_held = far_mark is some(mark) and tally.holds(mark.last_trip, waste)
+  need.is_date_held = due is some(dated) and tally.holds(dated.last_trip, history.waste)
+  need.is_mark_held = far_mark is some(mark) and tally.holds(mark.last_trip, history.waste)
   need.awaited.remove_all(need.confirmed)
   need.overdue.retain_all(need.missing())
   need
@@ -108,6 +108,24 @@ pub fn Need.planned_date(self) -> DueDate? {
 }
 
 pub fn Need.is_planned_as_far(self) -> Bool { @is_far and not @is_mark_held }
+
+pub fn Need.unconfirmed(self) -> BitSet { @confirmed.complement(@book.piece_count()) }
+
+// The pieces that the village still has to be sent, including the overdue ones.
+pub fn Need.missing(self) -> BitSet { without(@unconfirmed(), @awaited) }
+
+// The pieces that can't be there, since they were never sent or a receipt has left them out.
+pub fn Need.surely_missing(self) -> BitSet { without(@missing(), @overdue) }
+
+// The rest of the missing pieces, which are the overdue ones.
+pub fn Need.perhaps_missing(self) -> BitSet { without(@missing(), @surely_missing()) }
+
+fn without(take pieces: BitSet, others: BitSet) -> BitSet {
+  pieces.remove_all(others)
+  pieces
+}
+
+// ## Terms for the claims
 
 pub spec fn Need.lacks(self, piece: Int) -> Bool {
   0 <= piece < @book.piece_count() and not @confirmed.has(piece)
@@ -127,18 +145,33 @@ pub spec fn Need.lacks_any(self) -> Bool {
   any piece in 0..@book.piece_count() { not @confirmed.has(piece) }
 }
 
-pub fn Need.unconfirmed(self) -> BitSet { @confirmed.complement(@book.piece_count()) }
+spec fn SavedRequest.is_on_its_way(self, piece: Int, visits: [Visit], timing: Timing) -> Bool {
+  any visit in visits {
+    visit.brought(@title, piece) and is_open(visit.trip, visit.loaded_at, @newest, timing)
+  }
+}
 
-// The pieces that the village still has to be sent, including the overdue ones.
-pub fn Need.missing(self) -> BitSet { without(@unconfirmed(), @awaited) }
+// Whether `wait` counts the visits since the last that ended it, or else adds them all to the
+// past's.
+spec fn SavedRequest.has_wait(self, wait: Int, visits: [Visit]) -> Bool {
+  start = visits.size - wait
+  is_unbroken = every at, visit in visits { at < start or not visit.ends_wait(@title, @newest) }
+  follows_end = visits.get(start - 1) is some(visit) and visit.ends_wait(@title, @newest)
+  is_unbroken and (follows_end or wait == @past.trips_waited + visits.size)
+}
 
-// The pieces that can't be there, since they were never sent or a receipt has left them out.
-pub fn Need.surely_missing(self) -> BitSet { without(@missing(), @overdue) }
+// The trip of the latest visit that can decide a hold, if it was all lost. If none of these visits
+// can, the verdict on those before them stands. Nothing counts from before a visit with no drop.
+spec fn SavedRequest.lost_trip(self, visits: [Visit]) -> Int? {
+  latest = visits.last() else return @past.lost_trip
+  if not latest.drops.has(@title) { return none }
+  if latest.can_decide_hold(@title, @newest) {
+    if latest.was_all_lost(@title, @newest) { latest.trip } else { none }
+  } else {
+    @lost_trip(visits[..visits.size - 1])
+  }
+}
 
-// The rest of the missing pieces, which are the overdue ones.
-pub fn Need.perhaps_missing(self) -> BitSet { without(@missing(), @surely_missing()) }
-
-fn without(take pieces: BitSet, others: BitSet) -> BitSet {
-  pieces.remove_all(others)
-  pieces
+spec fn SavedRequest.is_held(self, last_trip: Size, history: VillageHistory) -> Bool {
+  (@lost_trip(history.visits) is some(trip) and trip > last_trip) or history.waste.holds(last_trip)
 }

@@ -1,9 +1,8 @@
 import random
 import ./books { Book, max_pieces }
-import ./needs { Need }
+import ./needs { Need, SavedRequest, VillageHistory }
 import ./receipts { Stamp }
 import ./visits { Timing }
-import ./waste { Waste }
 
 test "a piece is remembered once, with the last trip that had it" {
   var past = Past {}
@@ -33,7 +32,8 @@ fn empty_receipt(trip: Size) -> Holding {
 fn Past.overdue_after(self, receipt: Holding) -> List<Size> {
   book = Book { bytes: max_pieces, piece_bytes: 1 }
   timing = Timing { now: Moment.epoch(), patience: 1h }
-  Need("atlas", book, none, none, receipt, self, [], Waste {}, timing).overdue.list()
+  request = SavedRequest { title: "atlas", book, newest: receipt, past: self }
+  Need(request, VillageHistory {}, timing).overdue.list()
 }
 
 // One LOAD can rewrite 32,000 of these.

@@ -9,13 +9,12 @@ import ./dates { Due, DueDate }
 import ./drops { Drop }
 import ./far { FarMark }
 import ./names { Name }
-import ./needs { DatedNeed, Need }
+import ./needs { DatedNeed, Need, SavedRequest, VillageHistory }
 import ./plans { carries, Plan, Route, Stop }
 import ./receipts { Holding, Receipts, Verdict }
 import ./rejection { Rejection }
 import ./trips { Trip, Trips }
-import ./visits { is_open, Timing, Visit }
-import ./waste { Waste }
+import ./visits { is_open, Timing }
 
 const max_books = 10_000
 const max_villages = 1_000
@@ -207,30 +206,27 @@ pub fn State.needs_of(self, village: Name, timing: Timing) -> List<Need> {
   claim succeeds == @can_plan_for(village)
   claim if succeeds { @are_needs_of(result, village, timing) }
 
-  visits = @trips.visits_to(village)
-  waste = @trips.past_waste(village).after(visits, village, @receipts)
-  @wants(village).map(title => @need(village, title, visits, waste, timing))
+  history = @trips.history_of(village, @receipts)
+  @wants(village).map(title => @need(village, title, history, timing))
 }
 
-fn State.need(
-  self,
-  village: Name,
-  title: Name,
-  visits: [Visit],
-  waste: Waste,
-  timing: Timing,
-) -> Need {
-  proved require @trips.are_visits_to(visits, village)
+fn State.need(self, village: Name, title: Name, history: VillageHistory, timing: Timing) -> Need {
+  proved require @trips.are_visits_to(history.visits, village)
 
   claim if succeeds {
     result.title == title and @agrees_with(result, village, timing)
   }
 
-  newest = @receipts.holding(village, title)
-  due = @dues.get((village, title))
-  far_mark = @far_marks.get(village)
-  past = @trips.past_of(village, title)
-  Need(title, @book(title), due, far_mark, newest, past, visits, waste, timing)
+  request = SavedRequest {
+    title,
+    book: @book(title),
+    due: @dues.get((village, title)),
+    far_mark: @far_marks.get(village),
+    newest: @receipts.holding(village, title),
+    past: @trips.past_of(village, title),
+  }
+
+  Need(request, history, timing)
 }
 
 // The dated requests that aren't confirmed in full, by date, village and title.
@@ -240,10 +236,9 @@ pub fn State.unmet_dates(self, timing: Timing) -> List<DatedNeed> {
     dues = @dues.all().under(village).to_list()
     if dues.is_empty() { continue }
 
-    visits = @trips.visits_to(village)
-    waste = @trips.past_waste(village).after(visits, village, @receipts)
+    history = @trips.history_of(village, @receipts)
     for ((_, title), due) in dues {
-      need = @need(village, title, visits, waste, timing)
+      need = @need(village, title, history, timing)
       if not need.unconfirmed().is_empty() {
         unmet.push(DatedNeed { date: due.date, village, need })
       }

@@ -1,8 +1,6 @@
 // The rules for a request's wait and its holds. Kept trips and dropped ones both follow them.
 import ./drops { Drop }
-import ./names { Name }
 import ./receipts { Holding }
-import ./visits { Visit }
 import ./waste { Waste }
 
 // What a request's visits add up to. `lost_trip` is the latest that left it a piece and has been
@@ -33,32 +31,4 @@ pub fn Tally.after_visit(self, trip: Int, drop: read Drop?, newest: Holding?) ->
 // was set when `last_trip` was the last to be loaded, and only later trips count against it.
 pub fn Tally.holds(self, last_trip: Size, waste: Waste) -> Bool {
   (@lost_trip is some(trip) and trip > last_trip) or waste.holds(last_trip)
-}
-
-// ## Terms for the claims
-
-// The trip of the latest visit that can decide a hold, if it was all lost. If none of these visits
-// can, the verdict on those before them stands. Nothing counts from before a visit with no drop.
-pub spec fn lost_trip_of(before: Int?, visits: [Visit], title: Name, newest: Holding?) -> Int? {
-  latest = visits.last() else return before
-  if not latest.drops.has(title) { return none }
-  if latest.can_decide_hold(title, newest) {
-    if latest.was_all_lost(title, newest) { latest.trip } else { none }
-  } else {
-    lost_trip_of(before, visits[..visits.size - 1], title, newest)
-  }
-}
-
-// Whether `wait` counts the visits since the last that ended it, or else adds them all to `before`.
-pub spec fn is_wait(
-  wait: Int,
-  before: Int,
-  visits: [Visit],
-  title: Name,
-  newest: Holding?,
-) -> Bool {
-  start = visits.size - wait
-  is_unbroken = every at, visit in visits { at < start or not visit.ends_wait(title, newest) }
-  follows_end = visits.get(start - 1) is some(visit) and visit.ends_wait(title, newest)
-  is_unbroken and (follows_end or wait == before + visits.size)
 }

@@ -2,6 +2,7 @@
 import server/store
 import ./drops { Drop }
 import ./names { Name }
+import ./needs { VillageHistory }
 import ./past { Past }
 import ./plans { Plan, Stop }
 import ./receipts { Receipts }
@@ -77,7 +78,7 @@ pub fn Trips.past_of(self, village: Name, title: Name) -> Past {
   @past.get((village, title)) else Past {}
 }
 
-pub fn Trips.past_waste(self, village: Name) -> Waste { @waste.get(village) else Waste {} }
+fn Trips.past_waste(self, village: Name) -> Waste { @waste.get(village) else Waste {} }
 
 pub fn Trips.mark_missed(edit self, number: Size, village: Name) {
   claim succeeds
@@ -125,8 +126,16 @@ pub spec fn Trips.are_visits_to(self, visits: [Visit], village: Name) -> Bool {
   }
 }
 
+pub fn Trips.history_of(self, village: Name, receipts: Receipts) -> VillageHistory {
+  claim @are_visits_to(result.visits, village)
+
+  visits = @visits_to(village)
+  waste = @past_waste(village).after(visits, village, receipts)
+  VillageHistory { visits, waste }
+}
+
 // The oldest comes first.
-pub fn Trips.visits_to(self, village: Name) -> List<Visit> {
+fn Trips.visits_to(self, village: Name) -> List<Visit> {
   claim @are_visits_to(result, village)
 
   var visits = List<Visit>()

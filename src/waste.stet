@@ -8,9 +8,8 @@ import ./visits { Visit }
 const visits_to_hold = 2
 
 type VisitVerdict =
-  | kept  // The school kept a piece of some book.
-  // It isn't known to have kept any, and lost all of one book's. Others may be unanswered.
-  | wasted
+  | kept     // The school kept a piece of some book.
+  | wasted   // It lost all of one book's pieces, and each other book's are lost or unanswered.
   | skipped  // No receipt has answered a piece that the visit left.
 
 // The trips of a village's latest two judged visits, as far back as they were wasted.
