@@ -35,6 +35,12 @@ pub spec fn Card.can_add(self, title: Name, book: Book, piece: Int) -> Bool {
   not @has(title, piece) and @used + book.bytes_in_piece(piece) <= @capacity
 }
 
+pub spec fn Card.is_full_for(self, title: Name, book: Book, pieces: BitSet) -> Bool {
+  every piece: Int {
+    if pieces.has(piece) { not @can_add(title, book, piece) }
+  }
+}
+
 // Puts a piece on the card, if there's room for it.
 pub fn Card.add(edit self, title: Name, book: Book, piece: Size) {
   require piece < book.piece_count()
@@ -70,4 +76,29 @@ pub fn Card.add(edit self, title: Name, book: Book, piece: Size) {
   part.bytes += size
   proof books.one_more_piece(book, before, part.pieces, piece)
   @used += size
+}
+
+// Adds each of the pieces that fits, lowest first.
+pub fn Card.add_pieces(edit self, title: Name, book: Book, pieces: BitSet) {
+  claim @capacity == old @capacity and @used >= old @used
+  claim @has_all(old self)
+  claim every name, part in @cargo {
+    (old @cargo).get(name)?.book == part.book or (name == title and part.book == book)
+  }
+
+  claim every name: Name, piece: Int {
+    if @has(name, piece) {
+      (old self).has(name, piece) or (name == title and pieces.has(piece))
+    }
+  }
+
+  claim @is_full_for(title, book, pieces)
+
+  for piece in pieces.iter() {
+    invariant every n: Int {
+      if pieces.has(n) and not _rest.has(n) { not @can_add(title, book, n) }
+    }
+
+    @add(title, book, piece)
+  }
 }

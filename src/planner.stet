@@ -121,7 +121,7 @@ fn demands_for(wanted: [Need], gap_of: fn(Need) -> BitSet) -> List<Demand> {
 // ## Dates
 
 // A dated request's place in line, with the bytes that it has to send and its index in `wanted`.
-data Turn { date: DueDate, bytes: Int, need: Size }
+data Turn { date: DueDate, bytes: Int, need_index: Size }
 
 // Each dated request in turn takes those of its surely missing pieces that fit.
 fn load_dated(capacity: ByteCount, wanted: [Need]) -> Card {
@@ -135,10 +135,12 @@ fn load_dated(capacity: ByteCount, wanted: [Need]) -> Card {
   for at, turn in turns {
     invariant has_only_wanted_books(wanted, load) and has_only_missing(wanted, load)
     invariant every later in turns[at..] { has_only_due_by(later.date, wanted, load) }
-    invariant every done in turns[..at] { has_had_turn(wanted[done.need], done.date, wanted, load) }
+    invariant every done in turns[..at] {
+      has_had_turn(wanted[done.need_index], done.date, wanted, load)
+    }
 
-    need = wanted[turn.need]
-    add_pieces(edit load, Demand { title: need.title, book: need.book }, need.surely_missing())
+    need = wanted[turn.need_index]
+    load.add_pieces(need.title, need.book, need.surely_missing())
     prove has_only_due_by(turn.date, wanted, load)
     prove is_turn_of(need, turn.date, wanted, load)
   }
@@ -153,18 +155,18 @@ fn repeat_dated(edit load: Card, wanted: [Need]) {
   for turn in earliest_first(wanted, favors_far: false) {
     invariant adds_only_lacked(wanted, old load, load)
 
-    need = wanted[turn.need]
-    add_pieces(edit load, Demand { title: need.title, book: need.book }, need.unconfirmed())
+    need = wanted[turn.need_index]
+    load.add_pieces(need.title, need.book, need.unconfirmed())
   }
 }
 
 // On equal dates, far requests go first if they're favored, and then the one with less to send. In
 // a tie, the earlier request wins.
 fn earliest_first(wanted: [Need], favors_far: Bool) -> List<Turn> {
-  claim every turn in result { wanted.get(turn.need)?.planned_date() == turn.date }
+  claim every turn in result { wanted.get(turn.need_index)?.planned_date() == turn.date }
   claim every index, need in wanted {
     if need.planned_date() is not none {
-      any turn in result { turn.need == index }
+      any turn in result { turn.need_index == index }
     }
   }
 
@@ -175,11 +177,11 @@ fn earliest_first(wanted: [Need], favors_far: Bool) -> List<Turn> {
   var turns = List<Turn>()
   for index, need in wanted {
     date = need.planned_date() else continue
-    turns.push(Turn { date, bytes: need.book.size_of(need.surely_missing()), need: index })
+    turns.push(Turn { date, bytes: need.book.size_of(need.surely_missing()), need_index: index })
   }
 
   turns.sort_by(
-    turn => (turn.date, favors_far and not wanted[turn.need].is_planned_as_far(), turn.bytes)
+    turn => (turn.date, favors_far and not wanted[turn.need_index].is_planned_as_far(), turn.bytes)
   )
   turns
 }
@@ -187,7 +189,7 @@ fn earliest_first(wanted: [Need], favors_far: Bool) -> List<Turn> {
 // ## Far villages
 
 // A far request's place in line, with the bytes that it has to send and its index in `wanted`.
-data FarTurn { bytes: Int, need: Size }
+data FarTurn { bytes: Int, need_index: Size }
 
 // Each far request in turn takes those of its surely missing pieces that fit.
 fn serve_far(edit load: Card, wanted: [Need]) {
@@ -199,26 +201,26 @@ fn serve_far(edit load: Card, wanted: [Need]) {
   turns = smallest_far_first(wanted)
   for at, turn in turns {
     invariant has_only_wanted_books(wanted, load) and has_only_dated_or_far(wanted, load)
-    invariant every done in turns[..at] { has_no_room_for(wanted[done.need], load) }
+    invariant every done in turns[..at] { has_no_room_for(wanted[done.need_index], load) }
 
-    need = wanted[turn.need]
-    add_pieces(edit load, Demand { title: need.title, book: need.book }, need.surely_missing())
+    need = wanted[turn.need_index]
+    load.add_pieces(need.title, need.book, need.surely_missing())
   }
 }
 
 // In a tie, the earlier request wins.
 fn smallest_far_first(wanted: [Need]) -> List<FarTurn> {
-  claim every turn in result { wanted.get(turn.need)?.is_planned_as_far() == true }
+  claim every turn in result { wanted.get(turn.need_index)?.is_planned_as_far() == true }
   claim every index, need in wanted {
     if need.is_planned_as_far() {
-      any turn in result { turn.need == index }
+      any turn in result { turn.need_index == index }
     }
   }
 
   var turns = List<FarTurn>()
   for index, need in wanted {
     if need.is_planned_as_far() {
-      turns.push(FarTurn { bytes: need.book.size_of(need.surely_missing()), need: index })
+      turns.push(FarTurn { bytes: need.book.size_of(need.surely_missing()), need_index: index })
     }
   }
 
@@ -253,11 +255,11 @@ fn serve_longest_waits(edit load: Card, wanted: [Need]) {
 // ## Whole books
 
 // Filling one gap takes this many more bytes, and finishes the book at this many stops.
-data Offer { demand: Size, gap: Size, bytes: Int, finished: Int }
+data Offer { demand_index: Size, gap_index: Size, bytes: Int, finished: Int }
 
 // Fewer bytes for each finished book is better. In a tie, the earlier request wins.
 fn Offer.beats(self, other: Offer) -> Bool {
-  (@bytes * other.finished, @demand) < (other.bytes * @finished, other.demand)
+  (@bytes * other.finished, @demand_index) < (other.bytes * @finished, other.demand_index)
 }
 
 // Half a book can't be read, so this fills whole gaps, cheapest first, until none fits.
@@ -271,9 +273,14 @@ fn finish_books(edit load: Card, demands: [Demand]) {
   }
 
   while offers.pop(Offer.beats) is some(offer) {
-    demand = demands[offer.demand]
-    if offer.bytes <= load.room() { add_pieces(edit load, demand, demand.gaps[offer.gap]) }
-    if best_offer(load, demands, offer.demand) is some(next) { offers.push(next, Offer.beats) }
+    demand = demands[offer.demand_index]
+    if offer.bytes <= load.room() {
+      load.add_pieces(demand.title, demand.book, demand.gaps[offer.gap_index])
+    }
+
+    if best_offer(load, demands, offer.demand_index) is some(next) {
+      offers.push(next, Offer.beats)
+    }
   }
 }
 
@@ -288,7 +295,7 @@ fn best_offer(load: Card, demands: [Demand], index: Size) -> Offer? {
     bytes = demand.book.size_of(gap)
     if gap.is_empty() or bytes > load.room() { continue }
     finished = gaps.count(other => gap.has_all(other)) - already_finished
-    offer = Offer { demand: index, gap: at, bytes, finished }
+    offer = Offer { demand_index: index, gap_index: at, bytes, finished }
     if best is some(leader) and not offer.beats(leader) { continue }
     best = offer
   }
@@ -299,7 +306,7 @@ fn best_offer(load: Card, demands: [Demand], index: Size) -> Offer? {
 // ## Loose pieces
 
 // The pieces of one book that the same number of villages want.
-data Batch { demand: Size, villages: Int, pieces: BitSet }
+data Batch { demand_index: Size, villages: Int, pieces: BitSet }
 
 // Adds every piece that still fits, starting with those that the most villages want.
 fn add_most_wanted(edit load: Card, demands: [Demand]) {
@@ -312,35 +319,13 @@ fn add_most_wanted(edit load: Card, demands: [Demand]) {
 
   batches = most_wanted_first(demands)
   for at, batch in batches {
-    invariant every done in batches[..at] { is_full_for(load, demands[done.demand], done.pieces) }
-
-    add_pieces(edit load, demands[batch.demand], batch.pieces)
-  }
-}
-
-// Adds each of the pieces that fits.
-fn add_pieces(edit load: Card, demand: Demand, pieces: BitSet) {
-  claim load.capacity == old load.capacity and load.used >= old load.used
-  claim load.has_all(old load)
-  claim every title, part in load.cargo {
-    (old load.cargo).get(title)?.book == part.book
-      or (title == demand.title and part.book == demand.book)
-  }
-
-  claim every title: Name, piece: Int {
-    if load.has(title, piece) {
-      (old load).has(title, piece) or (title == demand.title and pieces.has(piece))
-    }
-  }
-
-  claim is_full_for(load, demand, pieces)
-
-  for piece in pieces.iter() {
-    invariant every n: Int {
-      if pieces.has(n) and not _rest.has(n) { not load.can_add(demand.title, demand.book, n) }
+    invariant every done in batches[..at] {
+      served = demands[done.demand_index]
+      load.is_full_for(served.title, served.book, done.pieces)
     }
 
-    load.add(demand.title, demand.book, piece)
+    demand = demands[batch.demand_index]
+    load.add_pieces(demand.title, demand.book, batch.pieces)
   }
 }
 
@@ -353,7 +338,7 @@ fn most_wanted_first(demands: [Demand]) -> List<Batch> {
     invariant every done in 0..index { covers(batches, done, demands[done]) }
 
     more = demand.pieces_by_popularity()
-      .map((villages, pieces) => Batch { demand: index, villages, pieces })
+      .map((villages, pieces) => Batch { demand_index: index, villages, pieces })
     batches += more
   }
 
@@ -535,22 +520,16 @@ spec fn adds_only(demands: [Demand], before: Card, after: Card) -> Bool {
     and has_right_pieces
 }
 
-spec fn is_full_for(load: Card, demand: Demand, pieces: BitSet) -> Bool {
-  every piece: Int {
-    if pieces.has(piece) { not load.can_add(demand.title, demand.book, piece) }
-  }
-}
-
 spec fn Batch.is_part_of(self, demands: [Demand]) -> Bool {
-  @demand < demands.size and every piece: Int {
-    if @pieces.has(piece) { demands[@demand].wants(piece) }
+  @demand_index < demands.size and every piece: Int {
+    if @pieces.has(piece) { demands[@demand_index].wants(piece) }
   }
 }
 
 spec fn covers(batches: [Batch], index: Int, demand: Demand) -> Bool {
   every piece: Int {
     if demand.wants(piece) {
-      any batch in batches { batch.demand == index and batch.pieces.has(piece) }
+      any batch in batches { batch.demand_index == index and batch.pieces.has(piece) }
     }
   }
 }
