@@ -1,4 +1,6 @@
+import bitset { BitSet }
 import random
+import ./books { Book }
 import ./dates
 import ./pieces
 import ./plain_planner { Standing, Wish }

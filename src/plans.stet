@@ -3,6 +3,7 @@ import ./books { Book, ByteCount }
 import ./card { Card, Cargo }
 import ./dates { DueDate }
 import ./drops { Drop, Outlook }
+import ./fair_loads { agree_on_books, is_asked_for }
 import ./names { Name }
 import ./needs { Need }
 import ./planner
@@ -139,14 +140,14 @@ fn shortfall_of(need: Need, load: Card) -> Shortfall? {
 // `wanted` has a list of needs for each village on the route.
 pub fn make(route: Route, wanted: [List<Need>]) -> Plan {
   require wanted.size == route.villages.size
-  proved require planner.agree_on_books(wanted.flat_map(list => list))
+  proved require agree_on_books(wanted.flat_map(list => list))
 
   claim result.used <= route.capacity
   claim result.used == result.cargo.values().sum(part => part.book.bytes_in(part.pieces))
   claim result.capacity == route.capacity
   claim every title, part in result.cargo {
     part.bytes == part.book.bytes_in(part.pieces)
-      and any list in wanted { planner.is_asked_for(title, part.book, list) }
+      and any list in wanted { is_asked_for(title, part.book, list) }
   }
 
   claim every list in wanted {
