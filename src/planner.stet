@@ -1,7 +1,6 @@
 // Chooses the pieces for a card. The best choice is a knapsack problem, so this is a greedy one.
 import ./books { ByteCount }
 import ./card { Card }
-import ./dates { DueDate }
 import ./demands { demands_for }
 import ./fair_loads {
   adds_only_lacked, agree_on_books, has_had_turn, has_no_room_for, has_only_dated_or_far,
@@ -11,6 +10,7 @@ import ./fair_loads {
 import ./loose_pieces { add_most_wanted }
 import ./names { Name }
 import ./needs { Need }
+import ./turns { take_turns }
 import ./whole_books { finish_books }
 
 const long_wait = 2  // in visits to the village
@@ -88,12 +88,8 @@ fn load_missing(capacity: ByteCount, wanted: [Need]) -> Card {
   load
 }
 
-// ## Dates
+// ## Dates and far villages
 
-// A dated request's place in line, with the bytes that it has to send and its index in `wanted`.
-data Turn { date: DueDate, bytes: Int, need_index: Size }
-
-// Each dated request in turn takes those of its surely missing pieces that fit.
 fn load_dated(capacity: ByteCount, wanted: [Need]) -> Card {
   claim result.capacity == capacity
   claim has_only_wanted_books(wanted, result) and has_only_missing(wanted, result)
@@ -101,101 +97,25 @@ fn load_dated(capacity: ByteCount, wanted: [Need]) -> Card {
   claim has_only_dated_or_far(wanted, result)
 
   var load = Card(capacity)
-  turns = earliest_first(wanted, favors_far: true)
-  for at, turn in turns {
-    invariant has_only_wanted_books(wanted, load) and has_only_missing(wanted, load)
-    invariant every later in turns[at..] { has_only_due_by(later.date, wanted, load) }
-    invariant every done in turns[..at] {
-      has_had_turn(wanted[done.need_index], done.date, wanted, load)
-    }
-
-    need = wanted[turn.need_index]
-    load.add_pieces(need.title, need.book, need.surely_missing())
-    prove has_only_due_by(turn.date, wanted, load)
-    prove is_turn_of(need, turn.date, wanted, load)
-  }
-
+  take_turns(edit load, wanted, :dates)
   load
 }
 
-// No missing piece fits by now, so this adds only awaited ones.
-fn repeat_dated(edit load: Card, wanted: [Need]) {
-  claim adds_only_lacked(wanted, old load, load)
-
-  for turn in earliest_first(wanted, favors_far: false) {
-    invariant adds_only_lacked(wanted, old load, load)
-
-    need = wanted[turn.need_index]
-    load.add_pieces(need.title, need.book, need.unconfirmed())
-  }
-}
-
-// On equal dates, far requests go first if they're favored, and then the one with less to send. In
-// a tie, the earlier request wins.
-fn earliest_first(wanted: [Need], favors_far: Bool) -> List<Turn> {
-  claim every turn in result { wanted.get(turn.need_index)?.planned_date() == turn.date }
-  claim every index, need in wanted {
-    if need.planned_date() is not none {
-      any turn in result { turn.need_index == index }
-    }
-  }
-
-  claim every later in 0..result.size {
-    every earlier in 0..later { result[earlier].date <= result[later].date }
-  }
-
-  var turns = List<Turn>()
-  for index, need in wanted {
-    date = need.planned_date() else continue
-    turns.push(Turn { date, bytes: need.book.size_of(need.surely_missing()), need_index: index })
-  }
-
-  turns.sort_by(
-    turn => (turn.date, favors_far and not wanted[turn.need_index].is_planned_as_far(), turn.bytes)
-  )
-  turns
-}
-
-// ## Far villages
-
-// A far request's place in line, with the bytes that it has to send and its index in `wanted`.
-data FarTurn { bytes: Int, need_index: Size }
-
-// Each far request in turn takes those of its surely missing pieces that fit.
 fn serve_far(edit load: Card, wanted: [Need]) {
   proved require has_only_wanted_books(wanted, load) and has_only_dated_or_far(wanted, load)
 
   claim is_far_turn(wanted, load)
   claim load.has_all(old load) and load.capacity == old load.capacity
 
-  turns = smallest_far_first(wanted)
-  for at, turn in turns {
-    invariant has_only_wanted_books(wanted, load) and has_only_dated_or_far(wanted, load)
-    invariant every done in turns[..at] { has_no_room_for(wanted[done.need_index], load) }
-
-    need = wanted[turn.need_index]
-    load.add_pieces(need.title, need.book, need.surely_missing())
-  }
+  take_turns(edit load, wanted, :far_villages)
 }
 
-// In a tie, the earlier request wins.
-fn smallest_far_first(wanted: [Need]) -> List<FarTurn> {
-  claim every turn in result { wanted.get(turn.need_index)?.is_planned_as_far() == true }
-  claim every index, need in wanted {
-    if need.is_planned_as_far() {
-      any turn in result { turn.need_index == index }
-    }
-  }
+fn repeat_dated(edit load: Card, wanted: [Need]) {
+  proved require has_only_wanted_books(wanted, load)
 
-  var turns = List<FarTurn>()
-  for index, need in wanted {
-    if need.is_planned_as_far() {
-      turns.push(FarTurn { bytes: need.book.size_of(need.surely_missing()), need_index: index })
-    }
-  }
+  claim adds_only_lacked(wanted, old load, load)
 
-  turns.sort_by(turn => turn.bytes)
-  turns
+  take_turns(edit load, wanted, :spare_room)
 }
 
 // ## Long waits
