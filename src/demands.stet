@@ -92,6 +92,20 @@ pub spec fn Demand.wants(self, piece: Int) -> Bool {
   any gap in @gaps { gap.has(piece) }
 }
 
+// Whether the demands are for just the pieces that these requests miss.
+pub spec fn are_missing_from(demands: [Demand], wanted: [Need]) -> Bool {
+  has_every_book = every need in wanted {
+    any demand in demands { demand.title == need.title }
+  }
+
+  has_every_book and every demand in demands {
+    is_asked_for(demand.title, demand.book, wanted) and every piece: Int {
+      demand.wants(piece)
+        == any need in wanted { need.title == demand.title and need.misses(piece) }
+    }
+  }
+}
+
 // Whether the card has lost nothing, and gained only books and pieces that are in demand.
 pub spec fn adds_only(demands: [Demand], before: Card, after: Card) -> Bool {
   has_right_books = every title, part in after.cargo {

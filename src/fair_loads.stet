@@ -28,6 +28,21 @@ pub spec fn has_only_missing(wanted: [Need], load: Card) -> Bool {
   }
 }
 
+// Whether `part` has only missing pieces, and has no room for any other missing piece.
+pub spec fn is_full_of_missing(wanted: [Need], part: Card) -> Bool {
+  has_only_wanted_books(wanted, part) and has_only_missing(wanted, part) and every need in wanted {
+    every piece: Int {
+      if need.misses(piece) { not part.can_add(need.title, need.book, piece) }
+    }
+  }
+}
+
+pub spec fn serves_missing_first(wanted: [Need], load: Card) -> Bool {
+  any part: Card {
+    is_full_of_missing(wanted, part) and part.capacity == load.capacity and load.has_all(part)
+  }
+}
+
 pub spec fn has_only_due_by(date: DueDate, wanted: [Need], load: Card) -> Bool {
   every title: Name, piece: Int {
     if load.has(title, piece) {
@@ -71,7 +86,7 @@ pub spec fn has_only_dated_or_far(wanted: [Need], load: Card) -> Bool {
   }
 }
 
-pub spec fn has_no_room_for(need: Need, load: Card) -> Bool {
+spec fn has_no_room_for(need: Need, load: Card) -> Bool {
   every piece: Int {
     if need.surely_misses(piece) { not load.can_add(need.title, need.book, piece) }
   }

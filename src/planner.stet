@@ -1,11 +1,10 @@
 // Chooses the pieces for a card. The best choice is a knapsack problem, so this is a greedy one.
 import ./books { ByteCount }
 import ./card { Card }
-import ./demands { demands_for }
+import ./demands { are_missing_from, Demand, demands_for }
 import ./fair_loads {
-  adds_only_lacked, agree_on_books, has_had_turn, has_no_room_for, has_only_dated_or_far,
-  has_only_due_by, has_only_missing, has_only_wanted_books, is_far_turn, is_turn_of,
-  serves_dates_first, serves_far_early,
+  adds_only_lacked, agree_on_books, has_only_dated_or_far, has_only_missing, has_only_wanted_books,
+  is_far_turn, is_full_of_missing, serves_dates_first, serves_far_early, serves_missing_first,
 }
 import ./loose_pieces { add_most_wanted }
 import ./names { Name }
@@ -37,7 +36,7 @@ pub fn fill_card(capacity: ByteCount, wanted: [Need]) -> Card {
   }
 
   // **An awaited piece never takes the room of a missing one,** as those are all chosen first.
-  claim result.has_all(load_missing(capacity, wanted))
+  claim serves_missing_first(wanted, result)
 
   // **A date that isn't held never loses room to a later date, or to a request with none.**
   claim serves_dates_first(wanted, result)
@@ -45,60 +44,27 @@ pub fn fill_card(capacity: ByteCount, wanted: [Need]) -> Card {
   // **A far request loses room only to dates and to other far requests.**
   claim serves_far_early(wanted, result)
 
-  var load = load_missing(capacity, wanted)
-
-  // Spare room costs nothing, so it carries awaited pieces again, in case they were lost.
-  repeat_dated(edit load, wanted)
-  unconfirmed = demands_for(wanted, need => need.unconfirmed())
-  finish_books(edit load, unconfirmed)
-  add_most_wanted(edit load, unconfirmed)
-  load
-}
-
-// Fills the card as if every awaited piece had arrived.
-fn load_missing(capacity: ByteCount, wanted: [Need]) -> Card {
-  proved require agree_on_books(wanted)
-
-  claim result.capacity == capacity and has_only_wanted_books(wanted, result)
-
-  // It has only missing pieces, and has no room for any other missing piece.
-  claim has_only_missing(wanted, result)
-  claim every need in wanted {
-    every piece: Int {
-      if need.misses(piece) { not result.can_add(need.title, need.book, piece) }
-    }
-  }
-
-  claim result.has_all(load_dated(capacity, wanted))
-  claim serves_far_early(wanted, result)
-
-  var load = load_dated(capacity, wanted)
+  // These are the six steps that README.md gives.
+  var load = Card(capacity)
+  missing = demands_for(wanted, need => need.missing())
+  serve_dates(edit load, wanted)
   serve_far(edit load, wanted)
   serve_longest_waits(edit load, wanted)
-
-  missing = demands_for(wanted, need => need.missing())
   finish_books(edit load, missing)
-  prove has_only_wanted_books(wanted, load)
-  prove has_only_missing(wanted, load)
-
-  // Overdue pieces come second, or a silent village would get the start of a long book forever.
-  add_most_wanted(edit load, demands_for(wanted, need => need.surely_missing()))
-  prove has_only_missing(wanted, load)
-  add_most_wanted(edit load, missing)
+  add_other_missing(edit load, wanted, missing)
+  repeat_awaited(edit load, wanted)
   load
 }
 
-// ## Dates and far villages
+fn serve_dates(edit load: Card, wanted: [Need]) {
+  proved require load.cargo.is_empty()
 
-fn load_dated(capacity: ByteCount, wanted: [Need]) -> Card {
-  claim result.capacity == capacity
-  claim has_only_wanted_books(wanted, result) and has_only_missing(wanted, result)
-  claim serves_dates_first(wanted, result)
-  claim has_only_dated_or_far(wanted, result)
+  claim load.capacity == old load.capacity
+  claim has_only_wanted_books(wanted, load) and has_only_missing(wanted, load)
+  claim serves_dates_first(wanted, load)
+  claim has_only_dated_or_far(wanted, load)
 
-  var load = Card(capacity)
   take_turns(edit load, wanted, :dates)
-  load
 }
 
 fn serve_far(edit load: Card, wanted: [Need]) {
@@ -109,16 +75,6 @@ fn serve_far(edit load: Card, wanted: [Need]) {
 
   take_turns(edit load, wanted, :far_villages)
 }
-
-fn repeat_dated(edit load: Card, wanted: [Need]) {
-  proved require has_only_wanted_books(wanted, load)
-
-  claim adds_only_lacked(wanted, old load, load)
-
-  take_turns(edit load, wanted, :spare_room)
-}
-
-// ## Long waits
 
 // Small books would always beat a large one, so the longest waits get half of the room that's left.
 // The last piece may go past the middle, or one that's larger than half would never get its turn.
@@ -140,4 +96,33 @@ fn serve_longest_waits(edit load: Card, wanted: [Need]) {
       }
     }
   }
+}
+
+fn add_other_missing(edit load: Card, wanted: [Need], missing: [Demand]) {
+  proved require agree_on_books(wanted) and are_missing_from(missing, wanted)
+  proved require has_only_wanted_books(wanted, load) and has_only_missing(wanted, load)
+
+  claim is_full_of_missing(wanted, load)
+  claim load.has_all(old load) and load.capacity == old load.capacity
+
+  // Overdue pieces come second, or a silent village would get the start of a long book forever.
+  add_most_wanted(edit load, demands_for(wanted, need => need.surely_missing()))
+  add_most_wanted(edit load, missing)
+}
+
+// Spare room costs nothing, so it carries awaited pieces again, in case they were lost.
+fn repeat_awaited(edit load: Card, wanted: [Need]) {
+  proved require agree_on_books(wanted) and is_full_of_missing(wanted, load)
+
+  claim has_only_wanted_books(wanted, load) and adds_only_lacked(wanted, old load, load)
+  claim every need in wanted {
+    every piece: Int {
+      if need.lacks(piece) { not load.can_add(need.title, need.book, piece) }
+    }
+  }
+
+  take_turns(edit load, wanted, :spare_room)
+  unconfirmed = demands_for(wanted, need => need.unconfirmed())
+  finish_books(edit load, unconfirmed)
+  add_most_wanted(edit load, unconfirmed)
 }
