@@ -210,6 +210,17 @@ test "a far school that keeps only its latest visit's pieces isn't held" {
   expect library.card_of(400) == math_first
 }
 
+// README.md gives this limit.
+test "a far or dated stop that's always missed takes every card, until it's left off the route" {
+  var library = two_schools_after([each("FAR alto yes", "DUE alto math 2027-03-01")])
+  for trip in 1..=5 {
+    expect carried(library.ask("LOAD {trip} 400 bajo alto")) == math_first
+    library.tell(["MISSED {trip} alto"])
+  }
+
+  expect carried(library.ask("PLAN 400 bajo")) == "bio 0-1, poems 0-1"
+}
+
 // ## Starting afresh
 
 test "a school that had the whole book, and was wiped after a later visit, isn't held" {
