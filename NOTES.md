@@ -20,19 +20,17 @@ README.md explains the terms. Two are easy to confuse: a piece is *awaited* for 
 - When a WANT, CANCEL, DUE or FAR disagrees with another about the same request or mark, the last to arrive wins, whichever reader sent it.
 - A repeated WANT or a confirmed book keeps the request's date, which still counts toward the quota. At the quota, a date can still be changed or removed.
 - A malformed date is refused before the village and the book are looked up, and FAR's last word is checked before the village's name is.
-- A book is accepted even if its pieces are larger than the card, since cards differ. Such a piece is never loaded, and its book stays `unfinished`.
 
 ### Receipts and trips
 - A village may confirm a book that it hasn't asked for.
 - A receipt may name a trip that didn't stop at the village, since the donkey may make an extra stop.
-- Only one card is taken to be on the road to a village at a time. If trip 2 overtakes trip 1, its receipt makes trip 1's pieces look lost, which ends the request's wait and has them carried again.
 - A piece that's sent again, even in spare room, is awaited anew from that trip.
-- MISSED can't be taken back. At worst, it has pieces carried twice, miscounts a wait, and makes or lifts a hold.
 
 ### The order of choice
 - A tie goes to the book that's asked for first, by the route's order and then by each village's order of requests, and then to the lower piece. Equal waits are served in that order too.
 - After dated requests' awaited pieces, spare room takes those that finish a book, and then the most wanted.
-- A visit at which a book was canceled or complete ends its wait. A missed visit neither counts toward the wait nor ends it, even if MISSED comes after the receipt. A request that's canceled and made again between two visits keeps its wait.
+- A missed stop neither counts toward a wait nor ends it, even if MISSED comes after the receipt.
+- A request that's canceled and made again between two visits keeps its wait.
 - A date that's removed and set again is a new date, so that lifts a hold too.
 - A visit that starts a book or a village afresh also lifts a hold from dropped trips.
 - A book counts toward a whole visit's verdict even if it has since been canceled.
@@ -40,5 +38,5 @@ README.md explains the terms. Two are easy to confuse: a piece is *awaited* for 
 ### The server
 - Data from earlier releases opens, and what they didn't record counts for nothing. So an overdue piece ends no wait if its trip was loaded before the server recorded such pieces. A visit that was dropped before the server judged lost books, whole visits or fresh starts isn't all lost, kept, wasted or a fresh start by that later rule, and it counts toward the wait as it did then.
 - Every token may use every command.
-- The quotas are 10,000 books of up to 1,000 pieces, 1,000 villages with up to 1,000 requests each, 10,000 dated requests in all, and 32 stops on a route. A name has at most 64 bytes, a request's line 64 KiB, and a book or a card 16 TiB. A longer receipt can be split by book into lines with the same trip and serial.
-- No other reader is answered while a route is planned. At the quotas that takes 2 to 6 seconds, and 100 kept trips take up to 1.7 GB of memory. A request that computes for 60 seconds is cut off.
+- The quotas are 10,000 books of up to 1,000 pieces, 1,000 villages with up to 1,000 requests each, 10,000 dated requests in all, and 32 stops on a route. A name has at most 64 bytes, a command 64 KiB, and a book or a card 16 TiB. A longer receipt can be split by book into lines with the same trip and serial.
+- No other reader is answered while a route is planned. At the quotas that takes 2 to 6 seconds, and 100 kept trips take up to 1.7 GB of memory. A command that computes for 60 seconds is cut off.

@@ -219,6 +219,7 @@ test "a school that keeps only its latest visit's pieces isn't held" {
   expect library.card_of(400) == math_first
 }
 
+// README.md gives this limit.
 test "a mistaken MISSED can hold a date, but changes no receipt and no list" {
   var library = two_schools_after(["DUE alto math 2027-03-01", "LOAD 1 400 alto bajo"])
   library.tell(["LOAD 2 400 alto bajo", "RECEIPT alto 2 1 math:4-7"])
