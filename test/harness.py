@@ -6,6 +6,7 @@ from concurrent.futures import ThreadPoolExecutor
 
 PORT = int(os.environ["PORT"])
 TOKEN = os.urandom(16).hex()
+READERS = 64
 
 
 def start_server():
@@ -39,11 +40,11 @@ def ask_all(requests):
 
     def ask_share(start):
         reader = Reader()
-        for request in requests[start::16]:
+        for request in requests[start::READERS]:
             reader.ask(request)
 
-    with ThreadPoolExecutor(16) as pool:
-        list(pool.map(ask_share, range(16)))
+    with ThreadPoolExecutor(READERS) as pool:
+        list(pool.map(ask_share, range(READERS)))
 
 
 def want_everything(villages, titles):
